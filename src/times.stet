@@ -1,0 +1,58 @@
+// File times to the nanosecond, and how they're shown.
+import system
+import time
+
+// Nanoseconds since 1970. A disk can hold dates that don't fit in 64 bits of them.
+pub type Time = i128
+
+pub const second: Time = 1_000_000_000
+
+// The calendar covers the years 0 to 9999.
+const first_calendar_second = -62_167_219_200
+const last_calendar_second = 253_402_300_799
+
+const units: [(Int, Str); 4] = [(86_400, "d"), (3600, "h"), (60, "m"), (1, "s")]
+
+pub fn from_parts(seconds: Int, nanos: Int) -> Time { i128(seconds) * second + nanos }
+
+pub fn from_file_time(stored: system.FileTime) -> Time {
+  from_parts(stored.seconds, stored.subsecond_nanos)
+}
+
+fn fraction(at: Time) -> Time { (at % second + second) % second }
+
+// A time with no fraction was almost surely cut short, by a disk, an archive or a copy.
+pub fn is_rounded(at: Time) -> Bool { fraction(at) == 0 }
+
+pub fn round_down(at: Time) -> Time { at - fraction(at) }
+
+pub fn round_up(at: Time) -> Time {
+  claim at <= result < at + second and result % second == 0
+
+  round_down(at + second - 1)
+}
+
+// Shows a time in UTC with nothing lost, so two times look the same only if they are.
+pub fn show(at: Time) -> Text {
+  seconds = round_down(at) / second
+  decimals = if is_rounded(at) { "" } else { ".{Int(fraction(at)).zero_pad(9)}" }
+  if not first_calendar_second <= seconds <= last_calendar_second { return "@{seconds}{decimals}" }
+
+  whole = time.Timestamp.of(Moment.from_seconds(Int(seconds))).format_fixed(0)
+  "{whole.trim_suffix("Z")}{decimals}Z"
+}
+
+// Shows roughly how long a span is, in its two largest units.
+pub fn show_span(span: Time) -> Text {
+  require span > 0
+
+  seconds = round_up(span) / second
+  largest = units.find_where(((size, _)) => size <= seconds) else panic("a span is at least 1s")
+  (size, name) = units[largest]
+  var text = "{seconds / size}{name}"
+  if units.get(largest + 1) is some((next_size, next_name)) and seconds % size >= next_size {
+    text.add(" {seconds % size / next_size}{next_name}")
+  }
+
+  text
+}
