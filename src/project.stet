@@ -1,0 +1,40 @@
+// The files of a build: what the lists say of each, and what was found on the disk.
+import ./times { Time }
+
+// A file's position in the project's list of files.
+pub type Id = Size
+
+pub type Role =
+  | source       // No rule mentions it as a target.
+  | placeholder  // Its only rule is empty, as `gcc -MP` writes, so it may be missing.
+  | phony        // It's a name for some work, and never a file.
+  | output       // Its recipe writes it.
+  | link(Id)     // Its recipe makes it a symbolic link to that input, whose time it shares.
+
+pub data Status {
+  modified: Time,
+  changed: Time,         // The kernel sets this at each write, and no program can choose it.
+  identity: (Int, Int),  // the device and the inode
+}
+
+pub data File {
+  name: Text,
+  role: Role,
+  status: Status?,  // none if the file is missing
+  inputs: List<Id> = [],
+  order_only: List<Id> = [],  // These have to be made first, but their times don't count.
+  leads_to: Text? = none,     // where the name ends up, if it's a symbolic link
+}
+
+pub fn File.is_output(self) -> Bool { @role is :output | :link(_) }
+
+pub fn File.modified(self) -> Time? { @status?.modified }
+
+// Whether each file comes after all that it's made from. Every pass over a project relies on this.
+pub fn is_ordered(files: [File]) -> Bool {
+  every id in 0..files.size {
+    files[id].inputs.all(input => input < id)
+      and files[id].order_only.all(input => input < id)
+      and (if files[id].role is :link(target) { files[id].inputs.has(target) } else { true })
+  }
+}
