@@ -1,0 +1,107 @@
+// Looks at the real files. It reads the lists, and of every other file only its times and links.
+import file_details
+import io
+import system
+import unix
+import ./project { Status }
+import ./times
+
+// Linux gives up on a path after this many links.
+const max_links = 40
+
+// What one name turned out to be.
+pub data Sighting {
+  status: Status?,  // none if the name leads to no file
+  place: Text,      // the absolute path that it leads to, even if nothing is there
+  is_link: Bool = false,
+}
+
+// Passes on the list at `path`, or each *.d file below it if it's a folder.
+pub fn each_list<E>(path: Path, handle: fn(Str, [u8]) fails E) {
+  if io.stat(path)?.kind != :folder { return handle(path.display(), io.read(path)) }
+
+  for entry in io.walk(path, _ => true) {
+    if entry.name.ends_with(".d") and io.stat(entry.path.any_links())?.kind != :folder {
+      handle(entry.path.display(), io.read(entry.path.any_links()))
+    }
+  }
+}
+
+// Examines each name as a build that runs in `folder` would see it.
+pub fn examine(folder: Path, names: [Text]) -> List<Sighting> {
+  claim if succeeds { result.size == names.size }
+
+  base = io.real_path(folder).trim_suffix("/")
+  if io.stat(folder)?.kind != :folder { fail io.error(folder, :not_folder) }
+
+  var links = Links {}, sightings = List<Sighting>()
+  for name in names {
+    path = if name.starts_with("/") { name } else { "{base}/{name}" }
+    own = look_up(path, follow: false)
+    is_link = own?.kind == :link
+    metadata = if is_link { look_up(path, follow: true) } else { own }
+    status = metadata.map(found => Status {
+      modified: times.from_file_time(found.modified),
+      changed: times.from_file_time(found.changed),
+      identity: (found.device, found.inode),
+    })
+
+    sightings.push(Sighting { status, place: links.resolve(path) else path, is_link })
+  }
+
+  sightings
+}
+
+// A list may name any file on the machine, such as a system header.
+fn as_path(path: Str) -> Path { system.any_path(path) }
+
+// A path with a loop of links, or one that's too long, leads to no file whoever asks. Any other
+// failure, such as a lack of permission, says nothing about the file, and is passed on.
+fn look_up(path: Str, follow: Bool) -> unix.Metadata? {
+  file_details.metadata(as_path(path), follow) catch io.Error { reason: :invalid, .. } { none }
+}
+
+// Remembers which paths are links, since most names share their folders.
+type Links { targets: Map<Text, Text?> = Map() }
+
+fn Links.target_of(edit self, path: Str) -> Text? {
+  if @targets.get(path) is some(known) { return known }
+
+  var target: Text? = none
+  if look_up(path, follow: false)?.kind == :link {
+    target = system.decode_file_name(file_details.link_target(as_path(path)))
+  }
+
+  @targets[path] = target
+  target
+}
+
+// Follows the links in an absolute path, or returns none if they loop. Unlike realpath, this works
+// for a link to an output that hasn't been built yet.
+fn Links.resolve(edit self, path: Str) -> Text? {
+  var place = "", pending = reversed_parts(path), followed = 0
+  while pending.pop() is some(part) {
+    if part == ".." {
+      place.truncate(place.find_last('/') else 0)
+    } else if @target_of("{place}/{part}") is some(target) {
+      followed += 1
+      if followed > max_links { return none }
+      if target.starts_with("/") { place.clear() }
+      pending.append(reversed_parts(target))
+    } else {
+      place.add("/{part}")
+    }
+  }
+
+  if place.is_empty() { "/" } else { place }
+}
+
+fn reversed_parts(path: Str) -> List<Text> {
+  var parts = List<Text>()
+  for part in path.split('/') {
+    if part != "" and part != "." { parts.push(part) }
+  }
+
+  parts.reverse()
+  parts
+}

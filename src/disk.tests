@@ -1,0 +1,48 @@
+import system { FakeDisk, FileTime }
+
+with Fs, Disk, FileInfo, FileControl = FakeDisk.new()
+
+fn sighting(name: Text) -> Sighting { examine(".", [name])[0] }
+
+test "a link has its target's time, to the nanosecond" {
+  Fs.files["src/a.h"] = []
+  stored = FileTime.from_seconds(7, 5)
+  file_details.set_times("src/a.h", stored, stored)
+  file_details.make_symlink("/here/src", "include")
+  file_details.make_symlink("include/a.h", "b.h")
+
+  name: Text = each("src/a.h", "b.h", "include/../src//a.h", "/here/include/a.h")
+  found = sighting(name)
+  expect found.status?.modified == 7_000_000_005
+  expect found.place == "/here/src/a.h" and found.is_link == (name == "b.h")
+}
+
+test "a dangling link is missing, but still leads somewhere" {
+  file_details.make_symlink("out/config.h", "config.h")
+  expect sighting("config.h")
+    == Sighting { status: none, place: "/here/out/config.h", is_link: true }
+}
+
+test "a loop of links is missing" {
+  file_details.make_symlink("a", "a")
+  expect sighting(each("a", "a/b")).status is none
+}
+
+test "a file that can't be examined isn't taken to be missing" {
+  Fs.files["secret/a.h"] = []
+  file_details.chmod("secret", 0)
+  expect sighting("secret/a.h") fails io.Error { reason: :denied, .. }
+}
+
+test "the build's folder has to be one" {
+  Fs.files["a"] = []
+  expect examine("a", []) fails io.Error { reason: :not_folder, .. }
+  expect examine("b", []) fails io.Error { reason: :missing, .. }
+}
+
+test "a folder is searched for *.d files" {
+  for name in ["out/a.d", "out/a.o", "out/conf.d/b.d"] { Fs.files[name] = [] }
+  var found = List<Text>()
+  each_list("out", (name, _) => found.push(name))
+  expect found == ["out/a.d", "out/conf.d/b.d"]
+}
