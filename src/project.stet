@@ -38,3 +38,12 @@ pub fn is_ordered(files: [File]) -> Bool {
       and (if files[id].role is :link(target) { files[id].inputs.has(target) } else { true })
   }
 }
+
+// A dependency that closes a circle. Make drops it, and so does the survey.
+pub data Circular { file: Id, input: Id }
+
+pub data Project {
+  files: List<File>,
+  circular: List<Circular> = [],
+  ids: Map<Text, Id> = Map(),  // Several names may stand for one file.
+}

@@ -1,0 +1,143 @@
+// Gathers the rules of all the lists, and joins them with what's on the disk to make a project.
+import graph { Graph }
+import ./depfile { Depfile }
+import ./disk { Sighting }
+import ./project { Circular, File, Id, Project, Role }
+
+// All that the lists say about one name. Its numbers are positions in the catalog.
+data Entry {
+  name: Text,
+  role: Role = :source,
+  inputs: List<Size> = [],
+  order_only: List<Size> = [],
+}
+
+pub type Catalog { entries: List<Entry>, positions: Map<Text, Size> }
+
+pub fn Catalog.new() -> Catalog { Catalog { entries: [], positions: Map() } }
+
+pub fn Catalog.names(self) -> List<Text> { @entries.map(entry => entry.name) }
+
+pub fn Catalog.has_outputs(self) -> Bool { @entries.any(entry => entry.role is :output) }
+
+pub fn Catalog.add(edit self, list: Depfile) {
+  for rule in list.rules {
+    targets = @number(rule.targets)
+    inputs = @number(rule.inputs)
+    order_only = @number(rule.order_only)
+    is_empty = inputs.is_empty() and order_only.is_empty() and not rule.has_recipe
+    for target in targets {
+      edit entry = @entries[target]
+      entry.inputs.extend(inputs)
+      entry.order_only.extend(order_only)
+      if entry.role is :source | :placeholder {
+        entry.role = if is_empty { :placeholder } else { :output }
+      }
+    }
+  }
+
+  phony = @number(list.phony)
+  for target in phony { @entries[target].role = :phony }
+}
+
+fn Catalog.number(edit self, names: [Text]) -> List<Size> {
+  var numbers = List<Size>()
+  for name in names {
+    position = @positions.get_or_insert(name, @entries.size)
+    if position == @entries.size { @entries.push(Entry { name }) }
+    numbers.push(position)
+  }
+
+  numbers
+}
+
+// `sightings` has an item for each of `names()`.
+pub fn Catalog.project(self, sightings: [Sighting]) -> Project {
+  require sightings.size == @entries.size
+
+  chosen = @chosen_names(sightings)
+  needs = Graph.of(@entries, (edges, entry) => {
+    for input in entry.inputs + entry.order_only { edges.add(chosen[input]) }
+  })
+
+  order = needs.postorder(chosen)
+  var ranks = List.filled(@entries.size, Id(0))
+  for rank, position in order { ranks[position] = rank }
+  ids: List<Id> = chosen.map(position => ranks[position])
+
+  var made = Project { files: [] }
+  for position, entry in @entries { made.ids[entry.name] = ids[position] }
+  for position in order {
+    entry = @entries[position]
+    sighting = sightings[position]
+    inputs = connect(position, entry.inputs, ids, edit made.circular)
+    order_only = connect(position, entry.order_only, ids, edit made.circular)
+    leads_to = if sighting.is_link { some(sighting.place) } else { none }
+    var file = File {
+      name: entry.name,
+      role: entry.role,
+      status: sighting.status,
+      inputs,
+      order_only,
+      leads_to,
+    }
+
+    target = file.inputs.first_where(input => sightings[order[input]].place == file.leads_to)
+    if file.role is :output and target is some(input) and made.files[input].role is not :phony {
+      file.role = :link(input)
+      file.status = made.files[input].status  // They're one file, even if it changed between looks.
+    }
+
+    made.files.push(file)
+  }
+
+  made
+}
+
+// Turns the inputs of the file at `position` in the catalog into ids. It leaves out
+// repeats, and sets aside those that would close a circle.
+fn connect(position: Size, inputs: [Size], ids: [Id], edit circular: List<Circular>) -> List<Id> {
+  file = ids[position]
+  var kept = List<Id>(), seen = Set<Id>()
+  for input in inputs {
+    id = ids[input]
+    is_other_name_for_file = id == file and input != position
+    if is_other_name_for_file or seen.has(id) { continue }
+
+    seen.add(id)
+    if id < file { kept.push(id) } else { circular.push(Circular { file, input: id }) }
+  }
+
+  kept
+}
+
+// For each name, returns the position of the name that stands for its file. Through links and `..`
+// a file can have many names. Joining them makes it one root, and carries its trouble to the users
+// of each. Outputs and phony targets always stand for themselves, since each has its own recipe.
+fn Catalog.chosen_names(self, sightings: [Sighting]) -> List<Int> {
+  var outputs = Map<(Text, Bool), Int>()
+  for position, sighting in sightings {
+    if @entries[position].role is :output and not sighting.is_link {
+      _ = outputs.get_or_insert((sighting.place, sighting.status is none), position)
+    }
+  }
+
+  var sources = Map<(Text, Role?), Int>(), chosen = List<Int>()
+  for position, sighting in sightings {
+    role = @entries[position].role
+    is_missing = sighting.status is none
+
+    // A missing file's empty rule only excuses the name that it's written for.
+    role_if_missing = if is_missing { some(role) } else { none }
+    if role is :source | :placeholder {
+      chosen.push(
+        outputs.get((sighting.place, is_missing))
+          else sources.get_or_insert((sighting.place, role_if_missing), position)
+      )
+    } else {
+      chosen.push(position)
+    }
+  }
+
+  chosen
+}
