@@ -1,0 +1,97 @@
+// Words a survey for people: the roots first, and then the chains that lead from each.
+import printf
+import ./findings { Expiry, Fault, Reason, Root }
+import ./project { File, Id }
+import ./survey { Effect, Section, Survey }
+import ./times { Time }
+
+pub data Report { files: [File], now: Time }
+
+table fault_heading(fault: Fault) -> Str {
+  :missing_input => "Missing inputs that no rule makes. Restore each, or remove the list that names it."
+  :circular(_)   => "Circular dependencies. Make ignores one in each circle, and so does this report."
+}
+
+table effect_heading(effect: Effect) -> Str { :blocked => "CAN'T BE BUILT" }
+
+pub fn Report.summary(self, found: Survey) -> Text {
+  outputs = @files.count(file => file.is_output()).with_noun("output", "outputs")
+  total = @files.count(file => file.role is not :phony).with_noun("file", "files")
+  var text = "Surveyed {total} ({outputs}) at {times.show(@now)}.\n"
+  rounded = @files.count(file => file.modified() is some(date) and times.is_rounded(date))
+  if rounded > 0 {
+    text.add("{rounded.with_noun("time is", "times are")} rounded to whole seconds.\n")
+  }
+
+  if found.roots.is_empty() { return text + "No trouble found.\n" }
+
+  text.add("\nROOTS OF THE TROUBLE ({found.roots.size})\n")
+  for heading, roots in found.roots.group_by(root => "{fault_heading(root.fault)}") {
+    text.add("  {heading}\n")
+    for root in roots { text.add("    {@root_line(root)}\n") }
+  }
+
+  text
+}
+
+pub fn Report.chains(self, found: Survey) -> Text {
+  var text = ""
+  for section in found.sections {
+    if not section.findings.is_empty() { text.add(@section(section)) }
+  }
+
+  if not found.routine.is_empty() {
+    text.add("\nREBUILT ONCE, AS USUAL ({found.routine.size})\n")
+  }
+
+  for (id, reason) in found.routine { text.add("    {@evidence(id, reason)}\n") }
+
+  text
+}
+
+fn Report.section(self, section: Section) -> Text {
+  var text = "\n{effect_heading(section.effect)} ({section.findings.size})\n"
+  for root, group in section.findings.group_by(finding => finding.root) {
+    text.add("  Because of {@name(root.file)}; {@expiry(root.expiry)}\n")
+    for finding in group { text.add("    {@evidence(finding.file, finding.reason)}\n") }
+  }
+
+  text
+}
+
+fn Report.root_line(self, root: Root) -> Text {
+  detail = if root.fault is :circular(input) { " depends on {@name(input)}" } else { "" }
+  "{@described(root.file)}{detail}; {@expiry(root.expiry)}"
+}
+
+fn Report.evidence(self, id: Id, reason: Reason) -> Text {
+  predicate: Text = match reason {
+    :missing => "has to be made"
+    :older_than(input) => "is older than {@described(input)}"
+    :input_absent(input) => "depends on {@described(input)}, which never appears"
+    :input_rebuilt(input) => "depends on {@name(input)}, which is rebuilt"
+    :input_unavailable(input) => "needs {@described(input)}, which can't be made"
+  }
+
+  "{@described(id)} {predicate}"
+}
+
+// An expiry is rounded up, since an output on a disk that keeps whole seconds needs that long.
+fn Report.expiry(self, expiry: Expiry) -> Text {
+  :at(exact) = expiry else return "never expires by itself"
+  end = times.round_up(exact)
+  if end <= @now { return "expires with the next build" }
+  "expires {times.show(end)}, in {times.show_span(end - @now)}"
+}
+
+fn Report.name(self, id: Id) -> Text { printf.replace_control_chars(@files[id].name) }
+
+// A file's name, and what was found on the disk.
+fn Report.described(self, id: Id) -> Text {
+  file = @files[id]
+  if file.role is :phony { return "{@name(id)} (phony)" }
+
+  link = if file.leads_to is some(place) { " -> {printf.replace_control_chars(place)}" } else { "" }
+  state = if file.modified() is some(date) { times.show(date) } else { "missing" }
+  "{@name(id)}{link} ({state})"
+}
