@@ -13,7 +13,12 @@ pub fn Expiry.outlasts(self, other: Expiry) -> Bool {
 
 // What's wrong with a file at the root of some trouble.
 pub type Fault =
+  | future_input
+  | future_output
   | missing_input
+  | vanished_input  // It's missing, but has an empty rule.
+  | phony_input
+  | lagging_link
   | circular(Id)  // Its dependency on that input closes a circle.
 
 pub data Root { file: Id, fault: Fault, expiry: Expiry }
@@ -21,18 +26,56 @@ pub data Root { file: Id, fault: Fault, expiry: Expiry }
 // One link in a chain of evidence. Each id is one of the file's inputs.
 pub type Reason =
   | missing
+  | dated_ahead
   | older_than(Id)
   | input_absent(Id)
   | input_rebuilt(Id)
   | input_unavailable(Id)
+  | input_ahead(Id)
+  | input_repeats(Id)
+  | lags_behind(Id)
 
 pub data Finding { file: Id, reason: Reason, root: Root }
 
 // The input at which the chain goes on.
 pub fn Reason.input(self) -> Id? {
   match self {
-    :missing => none
+    :missing | :dated_ahead => none
     :older_than(input) | :input_absent(input) | :input_rebuilt(input) => input
     :input_unavailable(input) => input
+    :input_ahead(input) | :input_repeats(input) | :lags_behind(input) => input
   }
+}
+
+// Of the findings about these inputs, returns the one that lasts longest, or the first in a tie.
+pub fn longest(found: [Finding?], inputs: [Id]) -> Finding? {
+  require inputs.all(input => input < found.size)
+  claim every input in inputs { lasts_as_long(result, found[input]) }
+  claim result is none or any input in inputs { found[input] == result }
+
+  var best: Finding? = none
+  for input in inputs { best = longer(best, found[input]) }
+  best
+}
+
+// Returns the finding that lasts longer, or the first in a tie.
+pub fn longer(first: Finding?, second: Finding?) -> Finding? {
+  claim lasts_as_long(result, first) and lasts_as_long(result, second)
+  claim result == first or result == second
+
+  one = first else return second
+  if second is some(other) and other.root.expiry.outlasts(one.root.expiry) { second } else { first }
+}
+
+// If there's an `other`, then there's a finding too, and it expires no sooner.
+pub spec fn lasts_as_long(finding: Finding?, other: Finding?) -> Bool {
+  match other?.root.expiry {
+    none => true
+    some(:at(end)) => lasts_until(finding, end)
+    some(:permanent) => finding is some(found) and found.root.expiry is :permanent
+  }
+}
+
+pub spec fn lasts_until(finding: Finding?, time: Time) -> Bool {
+  finding is some(found) and (if found.root.expiry is :at(end) { end >= time } else { true })
 }

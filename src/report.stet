@@ -8,11 +8,20 @@ import ./times { Time }
 pub data Report { files: [File], now: Time }
 
 table fault_heading(fault: Fault) -> Str {
-  :missing_input => "Missing inputs that no rule makes. Restore each, or remove the list that names it."
-  :circular(_)   => "Circular dependencies. Make ignores one in each circle, and so does this report."
+  :future_input   => "Inputs dated in the future. Touch each."
+  :future_output  => "Outputs dated in the future. Remove each: touching one would keep any edit hidden."
+  :vanished_input => "Missing inputs whose rules are empty. Restore each, or remove the list that names it."
+  :phony_input    => "Phony targets that real outputs depend on. If that isn't meant, make each order-only."
+  :lagging_link   => "Links that stay older than an input. Make each link's target depend on that input."
+  :missing_input  => "Missing inputs that no rule makes. Restore each, or remove the list that names it."
+  :circular(_)    => "Circular dependencies. Make ignores one in each circle, and so does this report."
 }
 
-table effect_heading(effect: Effect) -> Str { :blocked => "CAN'T BE BUILT" }
+table effect_heading(effect: Effect) -> Str {
+  :repeating       => "REBUILT BY EVERY BUILD"
+  :repeating_later => "REBUILT BY EVERY BUILD, ONCE THEIR OWN DATES HAVE PASSED"
+  :blocked         => "CAN'T BE BUILT"
+}
 
 pub fn Report.summary(self, found: Survey) -> Text {
   outputs = @files.count(file => file.is_output()).with_noun("output", "outputs")
@@ -67,10 +76,14 @@ fn Report.root_line(self, root: Root) -> Text {
 fn Report.evidence(self, id: Id, reason: Reason) -> Text {
   predicate: Text = match reason {
     :missing => "has to be made"
+    :dated_ahead => "is dated in the future"
     :older_than(input) => "is older than {@described(input)}"
     :input_absent(input) => "depends on {@described(input)}, which never appears"
     :input_rebuilt(input) => "depends on {@name(input)}, which is rebuilt"
     :input_unavailable(input) => "needs {@described(input)}, which can't be made"
+    :input_ahead(input) => "depends on {@described(input)}, which is dated in the future"
+    :input_repeats(input) => "depends on {@name(input)}, which keeps being rebuilt"
+    :lags_behind(input) => "has its target's time, and so stays behind {@described(input)}"
   }
 
   "{@described(id)} {predicate}"

@@ -1,11 +1,12 @@
 // Puts all the findings about a project together, and names their roots.
+import ./endless
 import ./findings { Fault, Finding, Reason, Root }
 import ./forecast { Forecast }
 import ./next_build
-import ./project { File, Id, Project }
+import ./project { Circular, File, Id, Project }
 import ./times { Time }
 
-pub type Effect = | blocked
+pub type Effect = repeating | repeating_later | blocked
 
 pub data Section { effect: Effect, findings: List<Finding> }
 
@@ -18,15 +19,21 @@ pub data Survey {
 pub fn Survey.new(surveyed: Project, now: Time) -> Survey {
   files = surveyed.files
   outlook = Forecast(files, now)
-  sections: List<Section> = [section(:blocked, files, next_build.blocked(outlook))]
+  repeats = endless.repeats(outlook)
+  sections: List<Section> = [
+    section(:repeating, files, repeats.already),
+    section(:repeating_later, files, repeats.later),
+    section(:blocked, files, next_build.blocked(outlook)),
+  ]
 
   var routine = List<(Id, Reason)>()
   for id in 0..files.size {
+    if repeats.already[id] is not none { continue }
     if next_build.rebuild_reason(outlook, id) is some(reason) { routine.push((id, reason)) }
   }
 
   blamed = sections.flat_map(each => each.findings.map(finding => finding.root))
-  Survey { roots: rank(evident_roots(surveyed) + blamed), sections, routine }
+  Survey { roots: rank(evident_roots(outlook, surveyed.circular) + blamed), sections, routine }
 }
 
 // Lists the findings, apart from those about phony targets that no chain passes through.
@@ -45,15 +52,20 @@ fn section(effect: Effect, files: [File], found: [Finding?]) -> Section {
 
 // A finding blames only one root. This also finds the ones behind it, which would otherwise come to
 // light one at a time, as each was mended.
-fn evident_roots(surveyed: Project) -> List<Root> {
-  var roots = List<Root>()
-  for id, file in surveyed.files {
-    if file.role is :source and file.status is none {
-      roots.push(Root { file: id, fault: :missing_input, expiry: :permanent })
-    }
+fn evident_roots(outlook: Forecast, circular: [Circular]) -> List<Root> {
+  var is_compared = outlook.files.map(file => file.is_output())  // whether a file's time matters
+  for file in outlook.files {
+    if not file.is_output() { continue }
+    for input in file.inputs { is_compared[input] = true }
   }
 
-  for edge in surveyed.circular {
+  var roots = List<Root>()
+  for id in 0..outlook.files.size {
+    root = (outlook.absent_root(id) else outlook.future_root(id)) else continue
+    if is_compared[id] or root.fault is :missing_input { roots.push(root) }
+  }
+
+  for edge in circular {
     roots.push(Root { file: edge.file, fault: :circular(edge.input), expiry: :permanent })
   }
 

@@ -31,6 +31,71 @@ test "each missing input is a root, and a chain can pass through a phony target"
     file("a.o", :output, at(-9), [2]),
     file("all", :phony, none, [3]),
   ])
-  expect result.roots.map(root => root.file) == [1, 0]
+  expect result.roots.map(root => (root.file, root.fault))
+    == [(1, :missing_input), (0, :missing_input), (2, :phony_input)]
   expect result.reasons(:blocked) == [(2, :input_unavailable(1)), (3, :input_unavailable(2))]
+}
+
+fn Survey.expiries(self, effect: Effect) -> List<(Id, findings.Expiry)> {
+  @found(effect).map(finding => (finding.file, finding.root.expiry))
+}
+
+test "an output repeats until the last of its future inputs has passed" {
+  result = survey_of([
+    file("a.h", :source, at(10)),
+    file("b.h", :source, at(20)),
+    file("a.o", :output, at(-9), [0]),
+    file("a.elf", :output, at(-8), [2, 1]),
+    file("a.bin", :output, none, [3]),
+  ])
+  expect result.reasons(:repeating)
+    == [(2, :input_ahead(0)), (3, :input_ahead(1)), (4, :input_repeats(3))]
+  expect result.expiries(:repeating) == [(2, :at(at(10))), (3, :at(at(20))), (4, :at(at(20)))]
+  expect result.roots.map(root => root.file) == [1, 0] and result.routine.is_empty()
+}
+
+test "a future date that the next build overwrites doesn't set the expiry" {
+  result = survey_of([
+    file("a.h", :source, at(20)),
+    file("a.o", :output, at(10), [0]),
+    file("a.elf", :output, at(-9), [1]),
+  ])
+  expect result.reasons(:repeating) == [(1, :input_ahead(0)), (2, :input_repeats(1))]
+  expect result.expiries(:repeating) == [(1, :at(at(20))), (2, :at(at(20)))]
+}
+
+test "a future output holds back a vanished header only until its date" {
+  result = survey_of([
+    file("gone.h", :placeholder, none),
+    file("a.o", :output, at(-9), [0]),
+    file("a.elf", :output, at(10), [1]),
+    file("a.bin", :output, at(-8), [2]),
+  ])
+  expect result.reasons(:repeating) == [(1, :input_absent(0)), (3, :input_ahead(2))]
+  expect result.expiries(:repeating) == [(1, :permanent), (3, :permanent)]
+  expect result.reasons(:repeating_later) == [(2, :input_repeats(1))]
+}
+
+test "a link that's older than another of its inputs never catches up" {
+  result = survey_of([
+    file("a.so.1", :output, at(-9)),
+    file("Makefile", :source, at(each(-5, 5))),
+    file("a.so", :link(0), at(-9), [0, 1]),
+    file("app", :output, at(-8), [2]),
+  ])
+  expect result.found(:repeating) == [
+    Finding {
+      file: 2,
+      reason: :lags_behind(1),
+      root: Root { file: 2, fault: :lagging_link, expiry: :permanent },
+    },
+  ]
+}
+
+test "a future date that nothing compares is no trouble" {
+  expect survey_of([
+    file("out", :source, at(10)),
+    File { ..file("a.o", :output, at(-9)), order_only: [0] },
+    file("all", :phony, at(10), [0, 1]),
+  ]).roots.is_empty()
 }

@@ -39,3 +39,23 @@ CAN'T BE BUILT (1)
   Because of a.h; never expires by itself
     a.o (09:00:00Z) needs a.h -> gone.h (missing), which can't be made
 END
+
+begin future-header
+mkdir vendor
+ln -s vendor include
+dated 15:00:00.25 vendor/hal.h
+dated 09:00:00.5 a.o b.o
+dated 09:00:01.5 fw.elf
+expect_report 1 'a.o: vendor/hal.h\nb.o: include/hal.h\nfw.elf: a.o b.o' <<'END'
+Surveyed 4 files (3 outputs) at 12:00:00Z.
+
+ROOTS OF THE TROUBLE (1)
+  Inputs dated in the future. Touch each.
+    vendor/hal.h (15:00:00.250000000Z); expires 15:00:01Z, in 3h
+
+REBUILT BY EVERY BUILD (3)
+  Because of vendor/hal.h; expires 15:00:01Z, in 3h
+    a.o (09:00:00.500000000Z) depends on vendor/hal.h (15:00:00.250000000Z), which is dated in the future
+    b.o (09:00:00.500000000Z) depends on vendor/hal.h (15:00:00.250000000Z), which is dated in the future
+    fw.elf (09:00:01.500000000Z) depends on a.o, which keeps being rebuilt
+END
