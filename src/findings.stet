@@ -34,6 +34,7 @@ pub type Reason =
   | input_ahead(Id)
   | input_repeats(Id)
   | lags_behind(Id)
+  | made_from(Id)
 
 pub data Finding { file: Id, reason: Reason, root: Root }
 
@@ -42,7 +43,7 @@ pub fn Reason.input(self) -> Id? {
   match self {
     :missing | :dated_ahead => none
     :older_than(input) | :input_absent(input) | :input_rebuilt(input) => input
-    :input_unavailable(input) => input
+    :input_unavailable(input) | :made_from(input) => input
     :input_ahead(input) | :input_repeats(input) | :lags_behind(input) => input
   }
 }
@@ -56,6 +57,12 @@ pub fn longest(found: [Finding?], inputs: [Id]) -> Finding? {
   var best: Finding? = none
   for input in inputs { best = longer(best, found[input]) }
   best
+}
+
+// The finding that a file takes on by being made from these inputs, if any of them has one.
+pub fn inherited(found: [Finding?], file: Id, inputs: [Id]) -> Finding? {
+  upstream = try longest(found, inputs)
+  Finding { file, reason: :made_from(upstream.file), root: upstream.root }
 }
 
 // Returns the finding that lasts longer, or the first in a tie.

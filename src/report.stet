@@ -20,6 +20,7 @@ table fault_heading(fault: Fault) -> Str {
 table effect_heading(effect: Effect) -> Str {
   :repeating       => "REBUILT BY EVERY BUILD"
   :repeating_later => "REBUILT BY EVERY BUILD, ONCE THEIR OWN DATES HAVE PASSED"
+  :hiding          => "ABLE TO HIDE EDITS"
   :blocked         => "CAN'T BE BUILT"
 }
 
@@ -83,6 +84,7 @@ fn Report.evidence(self, id: Id, reason: Reason) -> Text {
     :input_unavailable(input) => "needs {@described(input)}, which can't be made"
     :input_ahead(input) => "depends on {@described(input)}, which is dated in the future"
     :input_repeats(input) => "depends on {@name(input)}, which keeps being rebuilt"
+    :made_from(input) => "is made from {@name(input)}"
     :lags_behind(input) => "has its target's time, and so stays behind {@described(input)}"
   }
 

@@ -2,11 +2,12 @@
 import ./endless
 import ./findings { Fault, Finding, Reason, Root }
 import ./forecast { Forecast }
+import ./hiding
 import ./next_build
 import ./project { Circular, File, Id, Project }
 import ./times { Time }
 
-pub type Effect = repeating | repeating_later | blocked
+pub type Effect = repeating | repeating_later | hiding | blocked
 
 pub data Section { effect: Effect, findings: List<Finding> }
 
@@ -23,6 +24,7 @@ pub fn Survey.new(surveyed: Project, now: Time) -> Survey {
   sections: List<Section> = [
     section(:repeating, files, repeats.already),
     section(:repeating_later, files, repeats.later),
+    section(:hiding, files, hiding.able_to_hide(outlook)),
     section(:blocked, files, next_build.blocked(outlook)),
   ]
 

@@ -99,3 +99,18 @@ test "a future date that nothing compares is no trouble" {
     file("all", :phony, at(10), [0, 1]),
   ]).roots.is_empty()
 }
+
+test "all that's made from a future output can hide edits, even if it's missing or blocked" {
+  result = survey_of([
+    file("a.o", :output, now + 1),
+    file("b.o", :output, at(20)),
+    file("c.o", :output, now),
+    file("gone.ld", :source, none),
+    file("a.elf", :output, none, [0, 2, 3]),
+    file("a.bin", :output, at(10), [4, 1]),
+  ])
+  expect result.reasons(:hiding)
+    == [(0, :dated_ahead), (1, :dated_ahead), (4, :made_from(0)), (5, :made_from(1))]
+  expect result.expiries(:hiding)[2..] == [(4, :at(now + 1)), (5, :at(at(20)))]
+  expect result.roots.map(root => root.file) == [0, 1, 3, 5]
+}

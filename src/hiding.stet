@@ -1,0 +1,46 @@
+// Finds the outputs that can hide an edit: those dated in the future, and all that's made from
+// them.
+import ./findings { Finding, inherited, lasts_as_long, lasts_until, longer }
+import ./forecast { Forecast }
+import ./project { File, Id, is_ordered }
+import ./times { Time }
+
+pub fn able_to_hide(outlook: Forecast) -> List<Finding?> {
+  require is_ordered(outlook.files)
+  claim result.size == outlook.files.size
+  claim every id in 0..result.size {
+    is_judged_rightly(outlook.files[id], id, outlook.now, result)
+  }
+
+  var found = List<Finding?>()
+  for id, file in outlook.files {
+    invariant found.size == id
+    invariant every done in 0..id {
+      is_judged_rightly(outlook.files[done], done, outlook.now, found)
+    }
+
+    own_root = if file.is_output() { outlook.future_root(id) } else { none }
+    own = own_root.map(root => Finding { file: id, reason: :dated_ahead, root })
+    found.push(longer(own, inherited(found, id, file.inputs)))
+  }
+
+  found
+}
+
+// A file is reported just if it's a future output or is made from a reported file, and for no less
+// time than any of those.
+spec fn is_judged_rightly(file: File, id: Id, now: Time, found: [Finding?]) -> Bool {
+  if id >= found.size { return false }
+  is_ahead =
+    file.role is :output | :link(_) and file.status is some(status) and status.modified > now
+  (if is_ahead and file.status is some(status) {
+    lasts_until(found[id], status.modified)
+  } else {
+    true
+  })
+    and every input in file.inputs { input < id and lasts_as_long(found[id], found[input]) }
+    and (found[id] is none
+      or is_ahead
+      or any input in file.inputs { input < id and found[input] is not none })
+    and (found[id] is none or found[id]?.file == id)
+}
