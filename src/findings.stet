@@ -15,6 +15,7 @@ pub fn Expiry.outlasts(self, other: Expiry) -> Bool {
 pub type Fault =
   | future_input
   | future_output
+  | once_ahead  // Its date has passed, but hid an edit before it did.
   | missing_input
   | vanished_input  // It's missing, but has an empty rule.
   | phony_input
@@ -35,6 +36,8 @@ pub type Reason =
   | input_repeats(Id)
   | lags_behind(Id)
   | made_from(Id)
+  | misses_rebuild(Id)
+  | misses_edit(Id)
 
 pub data Finding { file: Id, reason: Reason, root: Root }
 
@@ -44,6 +47,7 @@ pub fn Reason.input(self) -> Id? {
     :missing | :dated_ahead => none
     :older_than(input) | :input_absent(input) | :input_rebuilt(input) => input
     :input_unavailable(input) | :made_from(input) => input
+    :misses_rebuild(input) | :misses_edit(input) => input
     :input_ahead(input) | :input_repeats(input) | :lags_behind(input) => input
   }
 }

@@ -10,6 +10,7 @@ pub data Report { files: [File], now: Time }
 table fault_heading(fault: Fault) -> Str {
   :future_input   => "Inputs dated in the future. Touch each."
   :future_output  => "Outputs dated in the future. Remove each: touching one would keep any edit hidden."
+  :once_ahead     => "Outputs whose future dates have passed, but hid an edit first. Remove each."
   :vanished_input => "Missing inputs whose rules are empty. Restore each, or remove the list that names it."
   :phony_input    => "Phony targets that real outputs depend on. If that isn't meant, make each order-only."
   :lagging_link   => "Links that stay older than an input. Make each link's target depend on that input."
@@ -20,6 +21,7 @@ table fault_heading(fault: Fault) -> Str {
 table effect_heading(effect: Effect) -> Str {
   :repeating       => "REBUILT BY EVERY BUILD"
   :repeating_later => "REBUILT BY EVERY BUILD, ONCE THEIR OWN DATES HAVE PASSED"
+  :stale           => "WRONGLY LEFT ALONE, OR MADE FROM SOMETHING THAT IS"
   :hiding          => "ABLE TO HIDE EDITS"
   :blocked         => "CAN'T BE BUILT"
 }
@@ -85,6 +87,11 @@ fn Report.evidence(self, id: Id, reason: Reason) -> Text {
     :input_ahead(input) => "depends on {@described(input)}, which is dated in the future"
     :input_repeats(input) => "depends on {@name(input)}, which keeps being rebuilt"
     :made_from(input) => "is made from {@name(input)}"
+    :misses_rebuild(input) => "is left alone although {@name(input)} is rebuilt"
+    :misses_edit(input) => {
+      written = @files[id].status?.changed else panic("only a file that exists is left alone")
+      "was really written by {times.show(written)}, before {@described(input)}"
+    }
     :lags_behind(input) => "has its target's time, and so stays behind {@described(input)}"
   }
 

@@ -5,9 +5,10 @@ import ./forecast { Forecast }
 import ./hiding
 import ./next_build
 import ./project { Circular, File, Id, Project }
+import ./stale
 import ./times { Time }
 
-pub type Effect = repeating | repeating_later | hiding | blocked
+pub type Effect = repeating | repeating_later | stale | hiding | blocked
 
 pub data Section { effect: Effect, findings: List<Finding> }
 
@@ -24,6 +25,7 @@ pub fn Survey.new(surveyed: Project, now: Time) -> Survey {
   sections: List<Section> = [
     section(:repeating, files, repeats.already),
     section(:repeating_later, files, repeats.later),
+    section(:stale, files, stale.left_behind(outlook, repeats.later)),
     section(:hiding, files, hiding.able_to_hide(outlook)),
     section(:blocked, files, next_build.blocked(outlook)),
   ]

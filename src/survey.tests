@@ -1,3 +1,4 @@
+import ./project { Status }
 import ./samples { at, file, now }
 
 fn survey_of(files: [File]) -> Survey { Survey(Project { files }, now) }
@@ -113,4 +114,28 @@ test "all that's made from a future output can hide edits, even if it's missing 
     == [(0, :dated_ahead), (1, :dated_ahead), (4, :made_from(0)), (5, :made_from(1))]
   expect result.expiries(:hiding)[2..] == [(4, :at(now + 1)), (5, :at(at(20)))]
   expect result.roots.map(root => root.file) == [0, 1, 3, 5]
+}
+
+test "a future output misses its input's rebuild, for good unless that keeps coming" {
+  (edited, expiry): (Int, findings.Expiry) =
+    each((-1, :permanent), (5, :permanent), (20, :at(at(10))))
+  result = survey_of([
+    file("a.c", :source, at(edited)),
+    file("a.o", :output, at(-9), [0]),
+    file("a.elf", :output, at(10), [1]),
+    file("a.bin", :output, none, [2]),
+    file("a.zip", :output, at(30), [2]),
+  ])
+  expect result.reasons(:stale) == [(2, :misses_rebuild(1)), (3, :made_from(2)), (4, :made_from(2))]
+  expect result.expiries(:stale) == [(2, expiry), (3, expiry), (4, :permanent)]
+}
+
+test "the change time shows a hidden edit, even after the future date has passed" {
+  modified = at(each(-2, 10))
+  written = each(-9, -3)
+  status = Status { modified, changed: at(written), identity: (0, 0) }
+  result =
+    survey_of([file("a.c", :source, at(-5)), File { ..file("a.o", :output, none, [0]), status }])
+  expect result.reasons(:stale).has((1, :misses_edit(0))) == (written < -5)
+  expect result.roots.any(root => root.expiry is :permanent) == (written < -5)
 }

@@ -59,3 +59,11 @@ REBUILT BY EVERY BUILD (3)
     b.o (09:00:00.500000000Z) depends on vendor/hal.h (15:00:00.250000000Z), which is dated in the future
     fw.elf (09:00:01.500000000Z) depends on a.o, which keeps being rebuilt
 END
+
+# Only the kernel can set a change time, so this case runs by the real clock.
+begin hidden-edit
+echo 'a.o: a.c' > rules.d
+touch -d '+1 hour' a.o
+sleep 1.1
+touch a.c
+"$PROGRAM" rules.d | grep -q '^    a.o (.*) was really written by .*, before a.c ('

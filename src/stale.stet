@@ -1,0 +1,56 @@
+// Finds the outputs that the build leaves alone when it shouldn't, and all that's made from them.
+import ./findings { Expiry, Fault, Finding, Reason, Root, inherited, longer }
+import ./forecast { Forecast }
+import ./project { Id, Status }
+
+// Finds the outputs whose dates are hiding a change. `repeats_later` says which files will start to
+// be rebuilt when their dates pass, which is the only way that this ends by itself.
+pub fn left_behind(outlook: Forecast, repeats_later: [Finding?]) -> List<Finding?> {
+  spread(outlook, repeats_later, (id, status, expiry) => {
+    reason = try outlook.files[id].inputs
+      .filter_map(input => missed_change(outlook, status, input))
+      .first()
+    fault: Fault = if status.modified > outlook.now { :future_output } else { :once_ahead }
+    Finding { file: id, reason, root: Root { file: id, fault, expiry } }
+  })
+}
+
+fn missed_change(outlook: Forecast, output: Status, input: Id) -> Reason? {
+  if outlook.first[input].stamp is :fresh { return :misses_rebuild(input) }
+
+  // The output was last written no later than its change time. The input's own date is only
+  // believed if it's ahead of neither the clock nor its own change time.
+  status = try outlook.files[input].status
+  is_credible = status.modified <= min(status.changed, outlook.now)
+  if is_credible and status.modified > output.changed { :misses_edit(input) } else { none }
+}
+
+// Asks `judge` about each output that the next build leaves alone, and spreads what it finds.
+fn spread(
+  outlook: Forecast,
+  repeats_later: [Finding?],
+  judge: fn(Id, Status, Expiry) -> Finding?,
+) -> List<Finding?> {
+  var found = List<Finding?>()
+  for id, file in outlook.files {
+    var finding = inherited(found, id, file.inputs)
+    if file.role is :output
+        and outlook.first[id].action is :left_alone
+        and file.status is some(status) {
+      expiry: Expiry = if repeats_later[id] is none { :permanent } else { :at(status.modified) }
+
+      // A future output stays as it is even when its input is put right.
+      if status.modified > outlook.now
+          and edit finding is some(passed_on)
+          and expiry.outlasts(passed_on.root.expiry) {
+        passed_on.root.expiry = expiry
+      }
+
+      finding = longer(judge(id, status, expiry), finding)
+    }
+
+    found.push(finding)
+  }
+
+  found
+}
