@@ -20,6 +20,8 @@ pub type Fault =
   | vanished_input  // It's missing, but has an empty rule.
   | phony_input
   | lagging_link
+  | tied_input
+  | rounded_output
   | circular(Id)  // Its dependency on that input closes a circle.
 
 pub data Root { file: Id, fault: Fault, expiry: Expiry }
@@ -38,6 +40,7 @@ pub type Reason =
   | made_from(Id)
   | misses_rebuild(Id)
   | misses_edit(Id)
+  | ties_with(Id)
 
 pub data Finding { file: Id, reason: Reason, root: Root }
 
@@ -47,7 +50,7 @@ pub fn Reason.input(self) -> Id? {
     :missing | :dated_ahead => none
     :older_than(input) | :input_absent(input) | :input_rebuilt(input) => input
     :input_unavailable(input) | :made_from(input) => input
-    :misses_rebuild(input) | :misses_edit(input) => input
+    :misses_rebuild(input) | :misses_edit(input) | :ties_with(input) => input
     :input_ahead(input) | :input_repeats(input) | :lags_behind(input) => input
   }
 }

@@ -2,6 +2,7 @@
 import ./findings { Finding, Reason, Root }
 import ./forecast { Forecast }
 import ./project { Id }
+import ./times
 
 // Returns why the next build remakes a file, or none if it doesn't.
 pub fn rebuild_reason(outlook: Forecast, id: Id) -> Reason? {
@@ -30,4 +31,29 @@ pub fn blocked(outlook: Forecast) -> List<Finding?> {
   }
 
   found
+}
+
+// Finds the outputs that are rebuilt once for no better reason than a time that was rounded down.
+pub fn needless(outlook: Forecast) -> List<Finding?> {
+  var found = List<Finding?>()
+  for id in 0..outlook.files.size { found.push(needless_rebuild(outlook, id, found)) }
+  found
+}
+
+fn needless_rebuild(outlook: Forecast, id: Id, earlier: [Finding?]) -> Finding? {
+  if outlook.second[id].is_rebuilt() { return none }
+  reason = try rebuild_reason(outlook, id)
+  date = try outlook.files[id].modified()
+  culprits =
+    outlook.files[id].inputs.filter(input => outlook.first[input].stamp.outdates(date, outlook.now))
+  is_needless = culprits.all(input => match outlook.first[input].stamp {
+    :dated(input_date) => times.may_be_later(date, input_date)
+    else => earlier[input] is not none
+  })
+
+  if not is_needless { return none }
+
+  if reason is :input_rebuilt(input) { return Finding { ..try earlier[input], file: id, reason } }
+  root = Root { file: id, fault: :rounded_output, expiry: :at(date + times.second) }
+  Finding { file: id, reason, root }
 }

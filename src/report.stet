@@ -15,6 +15,8 @@ table fault_heading(fault: Fault) -> Str {
   :phony_input    => "Phony targets that real outputs depend on. If that isn't meant, make each order-only."
   :lagging_link   => "Links that stay older than an input. Make each link's target depend on that input."
   :missing_input  => "Missing inputs that no rule makes. Restore each, or remove the list that names it."
+  :tied_input     => "Inputs that may have changed just after an output was made. Touch each."
+  :rounded_output => "Outputs rounded to whole seconds, which may be all that makes them look old."
   :circular(_)    => "Circular dependencies. Make ignores one in each circle, and so does this report."
 }
 
@@ -22,8 +24,10 @@ table effect_heading(effect: Effect) -> Str {
   :repeating       => "REBUILT BY EVERY BUILD"
   :repeating_later => "REBUILT BY EVERY BUILD, ONCE THEIR OWN DATES HAVE PASSED"
   :stale           => "WRONGLY LEFT ALONE, OR MADE FROM SOMETHING THAT IS"
+  :tied            => "PERHAPS WRONGLY LEFT ALONE, OR MADE FROM SOMETHING THAT IS"
   :hiding          => "ABLE TO HIDE EDITS"
   :blocked         => "CAN'T BE BUILT"
+  :needless        => "REBUILT ONCE, PERHAPS NEEDLESSLY"
 }
 
 pub fn Report.summary(self, found: Survey) -> Text {
@@ -92,6 +96,9 @@ fn Report.evidence(self, id: Id, reason: Reason) -> Text {
       written = @files[id].status?.changed else panic("only a file that exists is left alone")
       "was really written by {times.show(written)}, before {@described(input)}"
     }
+    :ties_with(input) if @files[input].modified() == @files[id].modified() =>
+      "has the same time as {@described(input)}"
+    :ties_with(input) => "is in the same second as {@described(input)}, whose time is rounded"
     :lags_behind(input) => "has its target's time, and so stays behind {@described(input)}"
   }
 

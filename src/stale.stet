@@ -1,7 +1,8 @@
 // Finds the outputs that the build leaves alone when it shouldn't, and all that's made from them.
 import ./findings { Expiry, Fault, Finding, Reason, Root, inherited, longer }
 import ./forecast { Forecast }
-import ./project { Id, Status }
+import ./project { File, Id, Status }
+import ./times
 
 // Finds the outputs whose dates are hiding a change. `repeats_later` says which files will start to
 // be rebuilt when their dates pass, which is the only way that this ends by itself.
@@ -23,6 +24,22 @@ fn missed_change(outlook: Forecast, output: Status, input: Id) -> Reason? {
   status = try outlook.files[input].status
   is_credible = status.modified <= min(status.changed, outlook.now)
   if is_credible and status.modified > output.changed { :misses_edit(input) } else { none }
+}
+
+// Finds the outputs whose times can't show whether they were made before or after an input changed.
+pub fn tied(outlook: Forecast, repeats_later: [Finding?]) -> List<Finding?> {
+  spread(outlook, repeats_later, (id, status, expiry) => {
+    input = try outlook.files[id].inputs.first_where(each => is_tie(outlook.files[each], status))
+    root = Root { file: outlook.origin(input), fault: :tied_input, expiry }
+    Finding { file: id, reason: :ties_with(input), root }
+  })
+}
+
+// Two names for one file always have the same time, and neither can fall behind the other.
+fn is_tie(input: File, output: Status) -> Bool {
+  input.status is some(status)
+    and status.identity != output.identity
+    and times.may_be_later(status.modified, output.modified)
 }
 
 // Asks `judge` about each output that the next build leaves alone, and spreads what it finds.

@@ -8,7 +8,7 @@ import ./project { Circular, File, Id, Project }
 import ./stale
 import ./times { Time }
 
-pub type Effect = repeating | repeating_later | stale | hiding | blocked
+pub type Effect = repeating | repeating_later | stale | tied | hiding | blocked | needless
 
 pub data Section { effect: Effect, findings: List<Finding> }
 
@@ -22,17 +22,20 @@ pub fn Survey.new(surveyed: Project, now: Time) -> Survey {
   files = surveyed.files
   outlook = Forecast(files, now)
   repeats = endless.repeats(outlook)
+  needless = next_build.needless(outlook)
   sections: List<Section> = [
     section(:repeating, files, repeats.already),
     section(:repeating_later, files, repeats.later),
     section(:stale, files, stale.left_behind(outlook, repeats.later)),
+    section(:tied, files, stale.tied(outlook, repeats.later)),
     section(:hiding, files, hiding.able_to_hide(outlook)),
     section(:blocked, files, next_build.blocked(outlook)),
+    section(:needless, files, needless),
   ]
 
   var routine = List<(Id, Reason)>()
   for id in 0..files.size {
-    if repeats.already[id] is not none { continue }
+    if repeats.already[id] is not none or needless[id] is not none { continue }
     if next_build.rebuild_reason(outlook, id) is some(reason) { routine.push((id, reason)) }
   }
 

@@ -139,3 +139,40 @@ test "the change time shows a hidden edit, even after the future date has passed
   expect result.reasons(:stale).has((1, :misses_edit(0))) == (written < -5)
   expect result.roots.any(root => root.expiry is :permanent) == (written < -5)
 }
+
+test "a tie is an equal time, or an input that's rounded within the output's second" {
+  (input, output, is_tie): (Time, Time, Bool) = each(
+    (at(-9), at(-9), true),
+    (at(-9) + 5, at(-9) + 5, true),
+    (at(-9), at(-8) - 1, true),
+    (at(-9), at(-8), false),
+    (at(-9) + 1, at(-9) + 2, false),
+    (at(-9) + 1, at(-9), false),
+  )
+  result = survey_of([
+    file("a.c", :source, input),
+    file("a.o", :output, output, [0]),
+    file("a.elf", :output, at(-1), [1]),
+  ])
+  expect result.reasons(:tied) == if is_tie { [(1, :ties_with(0)), (2, :made_from(1))] } else { [] }
+}
+
+test "a tie doesn't matter if the output is rebuilt anyway" {
+  expect survey_of([
+    file("a.c", :source, at(-9)),
+    file("a.h", :source, at(-1)),
+    file("a.o", :output, at(-9), [0, 1]),
+  ]).roots.is_empty()
+}
+
+test "a rebuild is only called needless if rounding is its one cause" {
+  result = survey_of([
+    file("a.c", :source, at(-9) + 5),
+    file("a.o", :output, at(-9), [0]),
+    file("a.elf", :output, at(-8), [1]),
+    file("key", :source, at(-1)),
+    file("a.bin", :output, at(-7), [2, 3]),
+  ])
+  expect result.reasons(:needless) == [(1, :older_than(0)), (2, :input_rebuilt(1))]
+  expect result.routine == [(4, :input_rebuilt(2))]
+}

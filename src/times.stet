@@ -32,6 +32,17 @@ pub fn round_up(at: Time) -> Time {
   round_down(at + second - 1)
 }
 
+// Whether something stamped `stamp` may really have happened after `other`, though it doesn't look
+// later. Equal stamps give no order, and a rounded one stands for any moment in its second.
+pub fn may_be_later(stamp: Time, other: Time) -> Bool {
+  // Rounding a later time down, or both times, can never hide it from this test.
+  claim every real: Time {
+    if real > other and stamp == real - real.floor_mod(second) { stamp > other or result }
+  }
+
+  stamp == other or stamp == round_down(other)
+}
+
 // Shows a time in UTC with nothing lost, so two times look the same only if they are.
 pub fn show(at: Time) -> Text {
   seconds = round_down(at) / second

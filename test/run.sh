@@ -67,3 +67,27 @@ touch -d '+1 hour' a.o
 sleep 1.1
 touch a.c
 "$PROGRAM" rules.d | grep -q '^    a.o (.*) was really written by .*, before a.c ('
+
+begin whole-seconds
+dated 09:00:00 a.c b.o
+dated 09:00:00.5 a.o b.c
+ln a.c hard-link
+ln -s a.c soft-link
+expect_report 1 'a.o hard-link soft-link: a.c\nb.o: b.c' <<'END'
+Surveyed 6 files (4 outputs) at 12:00:00Z.
+4 times are rounded to whole seconds.
+
+ROOTS OF THE TROUBLE (2)
+  Inputs that may have changed just after an output was made. Touch each.
+    a.c (09:00:00Z); never expires by itself
+  Outputs rounded to whole seconds, which may be all that makes them look old.
+    b.o (09:00:00Z); expires with the next build
+
+PERHAPS WRONGLY LEFT ALONE, OR MADE FROM SOMETHING THAT IS (1)
+  Because of a.c; never expires by itself
+    a.o (09:00:00.500000000Z) is in the same second as a.c (09:00:00Z), whose time is rounded
+
+REBUILT ONCE, PERHAPS NEEDLESSLY (1)
+  Because of b.o; expires with the next build
+    b.o (09:00:00Z) is older than b.c (09:00:00.500000000Z)
+END
