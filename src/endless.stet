@@ -2,20 +2,25 @@
 import ./findings { Expiry, Finding, Reason, Root, longest }
 import ./forecast { Forecast }
 import ./project { Id }
+import ./times { Time }
 
-// An output that's dated in the future only starts to repeat once its date has passed.
-pub data Repeats { already: List<Finding?>, later: List<Finding?> }
+pub data Repeats {
+  already: List<Finding?> = [],
+  later: List<Finding?> = [],  // These only start to repeat once their own dates have passed.
+  is_due: List<Bool> = [],     // whether some build after the next will rebuild the file
+}
 
 pub fn repeats(outlook: Forecast) -> Repeats {
   // Says of each file how long it will keep looking newer than a newly built output.
   var pressures = List<Finding?>()
-  var found = Repeats { already: [], later: [] }
+  var found = Repeats {}
   for id in 0..outlook.files.size {
     finding = repeat(outlook, id, pressures)
     has_begun = outlook.second[id].is_rebuilt()
     found.already.push(if has_begun { finding } else { none })
     found.later.push(if has_begun { none } else { finding })
     pressures.push(pressure(outlook, id, finding, pressures))
+    found.is_due.push(pressures[id] is some(own) and own.reason.input() is not none)
   }
 
   found
@@ -25,27 +30,37 @@ fn repeat(outlook: Forecast, id: Id, pressures: [Finding?]) -> Finding? {
   file = outlook.files[id]
   if not file.is_output() or outlook.first[id].stamp is :unavailable { return none }
 
-  date = outlook.dates_between[id]
   strongest = longest(pressures, file.inputs)
-  if strongest is some(driver) and driver.root.expiry.outlasts(:at(date else outlook.now)) {
-    // A link only catches up with its other inputs if its target is rebuilt for as long as they
-    // are.
-    if file.role is :link(target)
-        and driver.root.expiry is :at(_)
-        and pressures[target]?.root.expiry != driver.root.expiry {
-      return lagging_link(id, driver.file)
-    }
-
-    return Finding { file: id, reason: driven_by(outlook, id, driver), root: driver.root }
+  is_forced = strongest?.root.expiry == :permanent
+  if not is_forced and overtaking_input(outlook, id, pressures) is some(input) {
+    root = Root { file: id, fault: :lagging_link, expiry: :permanent }
+    return Finding { file: id, reason: :lags_behind(input), root }
   }
 
-  // With nothing pressing on it, only a link can still be out of date after it has been remade.
-  if outlook.second[id].action is :rebuilt_for(input) { lagging_link(id, input) } else { none }
+  driver = try strongest
+  if not driver.root.expiry.outlasts(:at(outlook.dates_between[id] else outlook.now)) {
+    return none
+  }
+
+  Finding { file: id, reason: driven_by(outlook, id, driver), root: driver.root }
 }
 
-fn lagging_link(id: Id, input: Id) -> Finding {
-  root = Root { file: id, fault: :lagging_link, expiry: :permanent }
-  Finding { file: id, reason: :lags_behind(input), root }
+// If this file is a link, returns an input that ends up newer than its target. Remaking the link
+// doesn't change its time, so it never catches up.
+fn overtaking_input(outlook: Forecast, id: Id, pressures: [Finding?]) -> Id? {
+  :link(target) = outlook.files[id].role else return none
+  own = try final_time(outlook, target, pressures)
+  outlook.files[id].inputs.first_where(
+    input => final_time(outlook, input, pressures) is some(time) and time > own
+  )
+}
+
+// The time at which a file comes to rest, if it does, and whether it's rebuilt just after that.
+fn final_time(outlook: Forecast, id: Id, pressures: [Finding?]) -> (Time, Bool)? {
+  date = try outlook.dates_between[id]
+  pressing = pressures[id] else return (date, false)
+  :at(end) = pressing.root.expiry else return none
+  (end, pressing.reason is not :dated_ahead)
 }
 
 fn driven_by(outlook: Forecast, id: Id, driver: Finding) -> Reason {
@@ -66,7 +81,17 @@ fn pressure(outlook: Forecast, id: Id, repeating: Finding?, pressures: [Finding?
 
   match outlook.first[id].stamp {
     :absent => Finding { file: id, reason: :missing, root: try outlook.absent_root(id) }
-    :dated(_) => Finding { file: id, reason: :dated_ahead, root: try outlook.future_root(id) }
+    :dated(date) => {
+      root = try outlook.future_root(id)
+
+      // An input that repeats until this very date has its last rebuild just after it.
+      last = file.inputs.first_where(input => final_time(outlook, input, pressures) == (date, true))
+      Finding {
+        file: id,
+        reason: if last is some(input) { :input_repeats(input) } else { :dated_ahead },
+        root,
+      }
+    }
     :fresh | :unavailable => none
   }
 }

@@ -14,15 +14,16 @@ pub data Forecast {
 
 pub fn Forecast.new(files: [File], now: Time) -> Forecast {
   first = build.predict(files, files.map(file => file.modified()), now)
+  after_first = now + 1  // What it writes is newer than a file that's dated exactly now.
   var dates_between = List<Time?>()
   for id, file in files {
     dates_between.push(match file.role {
       :link(target) => dates_between[target]
-      else => if first[id].stamp is :fresh { some(now) } else { file.modified() }
+      else => if first[id].stamp is :fresh { some(after_first) } else { file.modified() }
     })
   }
 
-  second = build.predict(files, dates_between, now)
+  second = build.predict(files, dates_between, after_first)
   Forecast { files, now, first, dates_between, second }
 }
 

@@ -4,10 +4,10 @@ import ./forecast { Forecast }
 import ./project { File, Id, Status }
 import ./times
 
-// Finds the outputs whose dates are hiding a change. `repeats_later` says which files will start to
-// be rebuilt when their dates pass, which is the only way that this ends by itself.
-pub fn left_behind(outlook: Forecast, repeats_later: [Finding?]) -> List<Finding?> {
-  spread(outlook, repeats_later, (id, status, expiry) => {
+// Finds the outputs whose dates are hiding a change. `is_due` says which files will be rebuilt when
+// their dates pass, which is the only way that this ends by itself.
+pub fn left_behind(outlook: Forecast, is_due: [Bool]) -> List<Finding?> {
+  spread(outlook, is_due, (id, status, expiry) => {
     reason = try outlook.files[id].inputs
       .filter_map(input => missed_change(outlook, status, input))
       .first()
@@ -27,8 +27,8 @@ fn missed_change(outlook: Forecast, output: Status, input: Id) -> Reason? {
 }
 
 // Finds the outputs whose times can't show whether they were made before or after an input changed.
-pub fn tied(outlook: Forecast, repeats_later: [Finding?]) -> List<Finding?> {
-  spread(outlook, repeats_later, (id, status, expiry) => {
+pub fn tied(outlook: Forecast, is_due: [Bool]) -> List<Finding?> {
+  spread(outlook, is_due, (id, status, expiry) => {
     input = try outlook.files[id].inputs.first_where(each => is_tie(outlook.files[each], status))
     root = Root { file: outlook.origin(input), fault: :tied_input, expiry }
     Finding { file: id, reason: :ties_with(input), root }
@@ -45,7 +45,7 @@ fn is_tie(input: File, output: Status) -> Bool {
 // Asks `judge` about each output that the next build leaves alone, and spreads what it finds.
 fn spread(
   outlook: Forecast,
-  repeats_later: [Finding?],
+  is_due: [Bool],
   judge: fn(Id, Status, Expiry) -> Finding?,
 ) -> List<Finding?> {
   var found = List<Finding?>()
@@ -54,7 +54,7 @@ fn spread(
     if file.role is :output
         and outlook.first[id].action is :left_alone
         and file.status is some(status) {
-      expiry: Expiry = if repeats_later[id] is none { :permanent } else { :at(status.modified) }
+      expiry: Expiry = if is_due[id] { :at(status.modified) } else { :permanent }
 
       // A future output stays as it is even when its input is put right.
       if status.modified > outlook.now

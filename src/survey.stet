@@ -26,8 +26,8 @@ pub fn Survey.new(surveyed: Project, now: Time) -> Survey {
   sections: List<Section> = [
     section(:repeating, files, repeats.already),
     section(:repeating_later, files, repeats.later),
-    section(:stale, files, stale.left_behind(outlook, repeats.later)),
-    section(:tied, files, stale.tied(outlook, repeats.later)),
+    section(:stale, files, stale.left_behind(outlook, repeats.is_due)),
+    section(:tied, files, stale.tied(outlook, repeats.is_due)),
     section(:hiding, files, hiding.able_to_hide(outlook)),
     section(:blocked, files, next_build.blocked(outlook)),
     section(:needless, files, needless),

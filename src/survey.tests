@@ -118,7 +118,7 @@ test "all that's made from a future output can hide edits, even if it's missing 
 
 test "a future output misses its input's rebuild, for good unless that keeps coming" {
   (edited, expiry): (Int, findings.Expiry) =
-    each((-1, :permanent), (5, :permanent), (20, :at(at(10))))
+    each((-1, :permanent), (5, :permanent), (10, :at(at(10))), (20, :at(at(10))))
   result = survey_of([
     file("a.c", :source, at(edited)),
     file("a.o", :output, at(-9), [0]),
@@ -175,4 +175,27 @@ test "a rebuild is only called needless if rounding is its one cause" {
   ])
   expect result.reasons(:needless) == [(1, :older_than(0)), (2, :input_rebuilt(1))]
   expect result.routine == [(4, :input_rebuilt(2))]
+}
+
+test "a link falls behind an input whose last rebuild comes just after the link's own time" {
+  date = at(each(0, 10))
+  result = survey_of([
+    file("version", :source, date),
+    file("stamp", :output, none, [0]),
+    file("a.so.1", :output, date),
+    file("a.so", :link(2), date, [1, 2]),
+  ])
+  expect result.reasons(if date == now { :repeating } else { :repeating_later })
+    == [(3, :lags_behind(1))]
+}
+
+test "a link keeps up if its target shares in that last rebuild" {
+  expect survey_of([
+    file("version", :source, at(10)),
+    file("stamp", :output, none, [0]),
+    file("a.so.1", :output, at(10), [1]),
+    file("a.so", :link(2), at(10), [1, 2]),
+  ])
+    .found(:repeating_later)
+    .is_empty()
 }
