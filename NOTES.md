@@ -7,6 +7,10 @@
 - **Does every recipe write its output?** A dependency list doesn't say. The survey takes it that
   each does, at this machine's time. A target such as `all` has to be declared `.PHONY`, or it counts
   as a missing output that is built once.
+- **In what order does make work?** The lists don't say, and it matters only for links. The survey
+  takes it that make looks at a link before it rebuilds the link's target (else it may skip the
+  link's recipe), rebuilds that target after the link's other inputs, and builds an output before
+  anything that uses it by another name.
 
 ## Rules that must always hold
 1. Nothing of mine is built, written or touched.

@@ -1,0 +1,101 @@
+#!/usr/bin/env python3
+"""Surveys random trees of real files, and then lets GNU make build each of them twice."""
+import datetime
+import os
+import random
+import re
+import shutil
+import subprocess
+import time
+from pathlib import Path
+
+SECOND = 10**9
+HOUR = 3600 * SECOND
+START = time.time_ns() // SECOND * SECOND
+OFFSETS = [None, -3 * HOUR, -2 * HOUR, -2 * HOUR + SECOND // 2, -HOUR, -HOUR, HOUR, 2 * HOUR]
+
+# The kernel's own stamps only advance every few milliseconds, so a recipe sets an exact time.
+WRITE = "@echo $@; touch -d @$$(date +%s.%N) $@"
+
+
+def make_tree(rng, folder):
+    """Fills the folder with files and a Makefile, and returns the outputs."""
+    (folder / "here").symlink_to(".")
+    names, sources, outputs, rules = [], [], [], []
+    for number in range(rng.randint(3, 10)):
+        name = f"f{number}"
+        role = rng.choice(["source"] * 3 + ["output"] * 6 + ["link", "placeholder", "phony"])
+        if role == "link" and outputs and names[-1] == outputs[-1]:
+            # Make has to reach a link before its target, as the survey assumes (NOTES.md). So later
+            # files use only the link, and the goals are given last first.
+            target = names.pop()
+            (folder / name).symlink_to(target)
+            inputs = [target] + rng.sample(sources, min(1, len(sources)))
+            rules.append(f"{name}: {' '.join(inputs)} ; @echo $@; ln -sf {target} $@")
+            outputs.append(name)
+            names.append(name)
+            continue
+
+        offset = rng.choice(OFFSETS)
+        if offset is not None:
+            (folder / name).touch()
+            os.utime(folder / name, ns=(START, START + offset))
+
+        inputs = [each for each in names if rng.random() < 0.3]
+        inputs += [f"here/{each}" for each in sources if rng.random() < 0.1]
+        inputs += ["|"] + [each for each in names if rng.random() < 0.1]
+        if role == "output":
+            rules.append(f"{name}: {' '.join(inputs)} ; {WRITE}")
+            outputs.append(name)
+        elif role == "phony":
+            rules.append(f".PHONY: {name}\n{name}: {' '.join(inputs)}")
+        elif role == "placeholder":
+            rules.append(f"{name}:")
+        else:
+            sources.append(name)
+        names.append(name)
+
+    (folder / "Makefile").write_text("\n".join(rules) + "\n")
+    return outputs
+
+
+def run(command, folder):
+    return subprocess.run(command, cwd=folder, capture_output=True, text=True)
+
+
+def listed_under(report, heading):
+    sections = [each for each in report.split("\n\n") if each.startswith(heading)]
+    return set(re.findall(r"^    (f\d+)", "\n".join(sections), re.M))
+
+
+def check_times(report, folder):
+    """Each time that the report puts beside a name has to be that file's."""
+    for name, whole, nanos in re.findall(r"(f\d+) \(([-\dT:]+)\.?(\d*)Z\)", report):
+        seconds = int(datetime.datetime.fromisoformat(whole + "+00:00").timestamp())
+        assert (folder / name).stat().st_mtime_ns == seconds * SECOND + int(nanos or 0), report
+
+
+def check(seed):
+    folder = Path(f"tree{seed}")
+    folder.mkdir()
+    outputs = make_tree(random.Random(seed), folder)
+    if not outputs:
+        return
+
+    survey = run([os.environ["PROGRAM"], "Makefile"], folder)
+    assert survey.returncode in (0, 1), survey
+    check_times(survey.stdout, folder)
+    once = listed_under(survey.stdout, "REBUILT ONCE")
+    repeating = listed_under(survey.stdout, "REBUILT BY EVERY BUILD (")
+
+    build = ["make", "-krs", *reversed(outputs)]
+    first, second = (set(run(build, folder).stdout.split()) for _ in range(2))
+    context = f"seed {seed}: make built {first} and then {second}, but:\n{survey.stdout}"
+    assert first - repeating == once and second == repeating, context
+
+
+if shutil.which("make"):
+    for seed in range(400):
+        check(seed)
+else:
+    Path(os.environ["SKIP_FILE"]).write_text("GNU make isn't installed")
