@@ -27,7 +27,7 @@ data Options {
   lists: Lists,
   directory: cli.File?,  // the folder that the names in the lists start from
   now: time.Timestamp?,  // judge as if it were TIME, such as 2027-01-08T12:00:00Z
-  roots: Bool,           // print only the roots of the trouble
+  roots: Bool,           // list every root of the trouble, and leave out the chains
 }
 
 Options is cli.Cli {
@@ -71,7 +71,7 @@ fn run(options: Options) -> u8 {
   found = Survey(project, now)
   wording = Report { files: project.files, now }
   io.with_stdout(print => {
-    print(wording.summary(found))
+    print(wording.summary(found, names_all: options.roots))
     if not options.roots { print(wording.chains(found)) }
   })
 

@@ -5,6 +5,8 @@ import ./project { File, Id }
 import ./survey { Effect, Section, Survey }
 import ./times { Time }
 
+const few_roots = 5
+
 pub data Report { files: [File], now: Time }
 
 table fault_heading(fault: Fault) -> Str {
@@ -15,7 +17,7 @@ table fault_heading(fault: Fault) -> Str {
   :phony_input    => "Phony targets that real outputs depend on. If that isn't meant, make each order-only."
   :lagging_link   => "Links that stay older than an input. Make each link's target depend on that input."
   :missing_input  => "Missing inputs that no rule makes. Restore each, or remove the list that names it."
-  :tied_input     => "Inputs that may have changed just after an output was made. Touch each."
+  :tied_input     => "Inputs that may have changed just after an output was made. Rebuild those outputs."
   :rounded_output => "Outputs rounded to whole seconds, which may be all that makes them look old."
   :circular(_)    => "Circular dependencies. Make ignores one in each circle, and so does this report."
 }
@@ -30,7 +32,9 @@ table effect_heading(effect: Effect) -> Str {
   :needless        => "REBUILT ONCE, PERHAPS NEEDLESSLY"
 }
 
-pub fn Report.summary(self, found: Survey) -> Text {
+// A tree that was built by a fast clock has thousands of roots, so unless `names_all` is set, this
+// names the first few of each kind and sums up the rest.
+pub fn Report.summary(self, found: Survey, names_all: Bool) -> Text {
   outputs = @files.count(file => file.is_output()).with_noun("output", "outputs")
   total = @files.count(file => file.role is not :phony).with_noun("file", "files")
   var text = "Surveyed {total} ({outputs}) at {times.show(@now)}.\n"
@@ -44,7 +48,9 @@ pub fn Report.summary(self, found: Survey) -> Text {
   text.add("\nROOTS OF THE TROUBLE ({found.roots.size})\n")
   for heading, roots in found.roots.group_by(root => "{fault_heading(root.fault)}") {
     text.add("  {heading}\n")
-    for root in roots { text.add("    {@root_line(root)}\n") }
+    named = if names_all { roots[..] } else { roots.first_items(few_roots) }
+    for root in named { text.add("    {@root_line(root)}\n") }
+    if named.size < roots.size { text.add("    {@others_line(roots[named.size..])}\n") }
   }
 
   text
@@ -78,6 +84,17 @@ fn Report.section(self, section: Section) -> Text {
 fn Report.root_line(self, root: Root) -> Text {
   detail = if root.fault is :circular(input) { " depends on {@name(input)}" } else { "" }
   "{@described(root.file)}{detail}; {@expiry(root.expiry)}"
+}
+
+fn Report.others_line(self, others: [Root]) -> Text {
+  require not others.is_empty()
+
+  var last = others[0].expiry
+  for root in others {
+    if root.expiry.outlasts(last) { last = root.expiry }
+  }
+
+  "and {others.size.with_commas()} more, which --roots lists; the longest-lasting {@expiry(last)}"
 }
 
 fn Report.evidence(self, id: Id, reason: Reason) -> Text {

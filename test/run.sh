@@ -78,7 +78,7 @@ Surveyed 6 files (4 outputs) at 12:00:00Z.
 4 times are rounded to whole seconds.
 
 ROOTS OF THE TROUBLE (2)
-  Inputs that may have changed just after an output was made. Touch each.
+  Inputs that may have changed just after an output was made. Rebuild those outputs.
     a.c (09:00:00Z); never expires by itself
   Outputs rounded to whole seconds, which may be all that makes them look old.
     b.o (09:00:00Z); expires with the next build
@@ -90,4 +90,54 @@ PERHAPS WRONGLY LEFT ALONE, OR MADE FROM SOMETHING THAT IS (1)
 REBUILT ONCE, PERHAPS NEEDLESSLY (1)
   Because of b.o; expires with the next build
     b.o (09:00:00Z) is older than b.c (09:00:00.500000000Z)
+END
+
+begin many-roots
+for number in 1 2 3 4 5 6 7; do dated "13:00:0$number" "$number.h"; done
+expect_report 1 'a.o: 1.h 2.h 3.h 4.h 6.h 5.h 7.h' <<'END'
+Surveyed 8 files (1 output) at 12:00:00Z.
+7 times are rounded to whole seconds.
+
+ROOTS OF THE TROUBLE (7)
+  Inputs dated in the future. Touch each.
+    7.h (13:00:07Z); expires 13:00:07Z, in 1h
+    1.h (13:00:01Z); expires 13:00:01Z, in 1h
+    2.h (13:00:02Z); expires 13:00:02Z, in 1h
+    3.h (13:00:03Z); expires 13:00:03Z, in 1h
+    4.h (13:00:04Z); expires 13:00:04Z, in 1h
+    and 2 more, which --roots lists; the longest-lasting expires 13:00:06Z, in 1h
+
+REBUILT BY EVERY BUILD (1)
+  Because of 7.h; expires 13:00:07Z, in 1h
+    a.o (missing) depends on 7.h (13:00:07Z), which is dated in the future
+END
+[ "$("$PROGRAM" --now 2020-01-08T12:00:00Z --roots rules.d | grep -c '^    [1-7]\.h ')" = 7 ]
+
+begin future-output
+dated 09:00:00.5 a.o fw.bin
+dated 11:00:00.5 a.c
+dated 14:00:00.5 fw.elf
+expect_report 1 'a.o: a.c\nfw.elf: a.o\nfw.bin: fw.elf' <<'END'
+Surveyed 4 files (3 outputs) at 12:00:00Z.
+
+ROOTS OF THE TROUBLE (1)
+  Outputs dated in the future. Remove each: touching one would keep any edit hidden.
+    fw.elf (14:00:00.500000000Z); never expires by itself
+
+REBUILT BY EVERY BUILD (1)
+  Because of fw.elf; expires 14:00:01Z, in 2h
+    fw.bin (09:00:00.500000000Z) depends on fw.elf (14:00:00.500000000Z), which is dated in the future
+
+WRONGLY LEFT ALONE, OR MADE FROM SOMETHING THAT IS (2)
+  Because of fw.elf; never expires by itself
+    fw.elf (14:00:00.500000000Z) is left alone although a.o is rebuilt
+    fw.bin (09:00:00.500000000Z) is made from fw.elf
+
+ABLE TO HIDE EDITS (2)
+  Because of fw.elf; expires 14:00:01Z, in 2h
+    fw.elf (14:00:00.500000000Z) is dated in the future
+    fw.bin (09:00:00.500000000Z) is made from fw.elf
+
+REBUILT ONCE, AS USUAL (1)
+    a.o (09:00:00.500000000Z) is older than a.c (11:00:00.500000000Z)
 END
