@@ -60,7 +60,7 @@ pub fn Catalog.project(self, sightings: [Sighting]) -> Project {
     for input in entry.inputs + entry.order_only { edges.add(chosen[input]) }
   })
 
-  order = needs.postorder(chosen)
+  order = needs.postorder(chosen)  // allow(slow-guard): It runs once.
   var ranks = List.filled(@entries.size, Id(0))
   for rank, position in order { ranks[position] = rank }
   ids: List<Id> = chosen.map(position => ranks[position])

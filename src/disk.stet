@@ -21,9 +21,11 @@ pub fn each_list<E>(path: Path, handle: fn(Str, [u8]) fails E) {
   if io.stat(path)?.kind != :folder { return handle(path.display(), io.read(path)) }
 
   for entry in io.walk(path, _ => true) {
-    if entry.name.ends_with(".d") and io.stat(entry.path.any_links())?.kind != :folder {
-      handle(entry.path.display(), io.read(entry.path.any_links()))
-    }
+    if not entry.name.ends_with(".d") { continue }
+
+    // A pipe could wait forever, and conf.d is no list. A dangling link is read, so that it fails.
+    list = entry.path.any_links()
+    if io.stat(list)?.kind is none | some(:file) { handle(list.display(), io.read(list)) }
   }
 }
 

@@ -141,3 +141,8 @@ ABLE TO HIDE EDITS (2)
 REBUILT ONCE, AS USUAL (1)
     a.o (09:00:00.500000000Z) is older than a.c (11:00:00.500000000Z)
 END
+
+begin pipe-among-the-lists
+echo 'a.o: ; cc' > a.d
+mkfifo b.d
+timeout 20 "$PROGRAM" . | grep -q '^No trouble found.$'
