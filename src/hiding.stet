@@ -1,5 +1,4 @@
-// Finds the outputs that can hide an edit: those dated in the future, and all that's made from
-// them.
+// Finds the outputs that can hide an edit: those dated in the future, and what's made from them.
 import ./findings { Finding, inherited, lasts_as_long, lasts_until, longer }
 import ./forecast { Forecast }
 import ./project { File, Id, is_ordered }
@@ -31,16 +30,15 @@ pub fn able_to_hide(outlook: Forecast) -> List<Finding?> {
 // time than any of those.
 spec fn is_judged_rightly(file: File, id: Id, now: Time, found: [Finding?]) -> Bool {
   if id >= found.size { return false }
-  is_ahead =
-    file.role is :output | :link(_) and file.status is some(status) and status.modified > now
-  (if is_ahead and file.status is some(status) {
-    lasts_until(found[id], status.modified)
-  } else {
-    true
-  })
-    and every input in file.inputs { input < id and lasts_as_long(found[id], found[input]) }
-    and (found[id] is none
-      or is_ahead
-      or any input in file.inputs { input < id and found[input] is not none })
-    and (found[id] is none or found[id]?.file == id)
+  covers_inputs = every input in file.inputs {
+    input < id and lasts_as_long(found[id], found[input])
+  }
+
+  if not covers_inputs or (found[id] is some(finding) and finding.file != id) { return false }
+
+  if file.role is :output | :link(_) and file.status is some(status) and status.modified > now {
+    return lasts_until(found[id], status.modified)
+  }
+
+  found[id] is none or any input in file.inputs { input < id and found[input] is not none }
 }
