@@ -20,3 +20,37 @@
 5. I'm never told that a problem expires sooner than it does.
 6. Every problem is traced to a file that the report names as a root.
 7. A list that can't be understood, or a file that can't be examined, is never guessed at.
+
+## Other rules
+Lists:
+- They may have continued lines, comments, make's escapes, several targets, order-only inputs,
+  recipes (which aren't read) and `.PHONY`. Rules for one target add up, across lists.
+- Variables, patterns, `*` and `?`, directives, `::`, archive members and special targets that change
+  when make rebuilds, such as `.SECONDARY`, are refused with their line. So are lists with no outputs.
+- A target with no inputs and no recipe, as `-MP` writes, isn't an output. If it's missing, what
+  depends on it is rebuilt forever, as is what depends on a phony target.
+- The dependency that closes a circle is named as a root, and then counts for nothing, even for
+  hiding edits. Circles are entered in the order that the lists give.
+- `-C` doesn't apply to the paths of the lists themselves.
+
+Files:
+- Links are followed. A dangling link, a loop of links or a name that's too long counts as missing.
+  Any other failure to examine a file, such as a lack of permission, ends the survey.
+- Inputs that lead to one place are one file, shown by its name as an output or else by its first name.
+- An output that's a symbolic link to one of its inputs keeps that input's time when it's remade.
+- The kernel may update the access times of the lists, folders and links that are read.
+
+Findings:
+- A time is in the future if it's later than now by any amount. Times are shown in UTC.
+- A time with no fraction counts as rounded down. Coarser steps, such as FAT's two seconds, aren't
+  told apart.
+- An output that's left alone ties with an input that has the same time, or a rounded time in the same
+  second. A file never ties with itself under another name.
+- An edit has been hidden if an input was modified after its output's change time (ctime), yet the
+  output is left alone. That's still found after the output's future date has passed.
+- An expiry is rounded up to a whole second. The first build after it is the last to show the problem.
+- A finding is put down to its longest-lasting root. A root's expiry is the latest of its own date and
+  its findings', so a future output that has already hidden a change may never expire.
+- Every future date that matters is a root, even below another, since each has to be mended. An input's
+  date doesn't matter if it's only order-only, or only feeds phony targets.
+- An ordinary rebuild, after an edit or of a missing output, is listed but isn't trouble.
