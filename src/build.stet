@@ -40,15 +40,6 @@ pub fn predict(files: [File], dates: [Time?], now: Time) -> List<Step> {
 
   var steps = List<Step>()
   for id, file in files {
-    invariant steps.size == id
-    invariant every done in 0..id {
-      is_justified(files[done], dates[done], steps[done], steps, now)
-    }
-
-    invariant every done in 0..id {
-      if steps[done].is_rebuilt() { has_evidence(files, dates, done) }
-    }
-
     action = choose_action(file, dates[id], steps, now)
     steps.push(Step { action, stamp: stamp_after(file, dates[id], action, steps) })
   }

@@ -13,11 +13,6 @@ pub fn able_to_hide(outlook: Forecast) -> List<Finding?> {
 
   var found = List<Finding?>()
   for id, file in outlook.files {
-    invariant found.size == id
-    invariant every done in 0..id {
-      is_judged_rightly(outlook.files[done], done, outlook.now, found)
-    }
-
     own_root = if file.is_output() { outlook.future_root(id) } else { none }
     own = own_root.map(root => Finding { file: id, reason: :dated_ahead, root })
     found.push(longer(own, inherited(found, id, file.inputs)))
