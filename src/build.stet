@@ -33,9 +33,17 @@ pub fn Stamp.outdates(self, output_time: Time, now: Time) -> Bool {
 pub fn predict(files: [File], dates: [Time?], now: Time) -> List<Step> {
   require is_ordered(files), dates.size == files.size
   claim result.size == files.size
-  claim every id in 0..files.size { is_justified(files[id], dates[id], result[id], result, now) }
+  claim every id in 0..files.size {
+    has_due_action(files[id], dates[id], result[id].action, result, now)
+  }
+
+  claim every id in 0..files.size { has_true_stamp(files[id], dates[id], result[id], result) }
   claim every id in 0..files.size {
     if result[id].is_rebuilt() { has_evidence(files, dates, id) }
+  }
+
+  claim every id in 0..files.size {
+    (result[id].stamp is :unavailable) == lacks_source(files, dates, id)
   }
 
   var steps = List<Step>()
@@ -95,27 +103,55 @@ spec fn has_evidence(files: [File], dates: [Time?], id: Int) -> Bool {
   }
 }
 
-// The step's stamp is true to the file, and its action is the one that its inputs call for.
-spec fn is_justified(file: File, date: Time?, step: Step, steps: [Step], now: Time) -> Bool {
-  has_true_stamp = match step.stamp {
-    :dated(own_time) => date == own_time and not (file.role is :output and step.is_rebuilt())
-    :fresh => step.is_rebuilt()
-    :absent => date is none or file.role is :phony
-    :unavailable => step.action is :blocked_by(_) or (file.role is :source and date is none)
+// This file is a missing source, or a chain of inputs leads from it to one. This too is stated from
+// the disk alone.
+spec fn lacks_source(files: [File], dates: [Time?], id: Int) -> Bool {
+  decreases max(id, 0)
+
+  if not (0 <= id < files.size and id < dates.size) { return false }
+  (files[id].role is :source and dates[id] is none)
+    or (any input in files[id].inputs { input < id and lacks_source(files, dates, input) })
+    or (any input in files[id].order_only { input < id and lacks_source(files, dates, input) })
+}
+
+// A file is blocked just if it needs one that can't be made. Otherwise an output is remade just if
+// it's missing or out of date.
+spec fn has_due_action(file: File, date: Time?, action: Action, steps: [Step], now: Time) -> Bool {
+  can_start = (every input in file.inputs { is_available(steps, input) })
+    and (every input in file.order_only { is_available(steps, input) })
+  has_recipe = file.role is :output | :link(_)
+
+  match action {
+    :blocked_by(input) =>
+      (file.inputs.has(input) or file.order_only.has(input)) and not is_available(steps, input)
+    :created => can_start and has_recipe and date is none
+    :rebuilt_for(input) =>
+      can_start and has_recipe and file.inputs.has(input) and is_newer(steps, input, date, now)
+    :left_alone => can_start
+      and (not has_recipe
+        or (date is not none
+          and every input in file.inputs { not is_newer(steps, input, date, now) }))
+  }
+}
+
+// Just one stamp is true of a file, given what was done to it.
+spec fn has_true_stamp(file: File, date: Time?, step: Step, steps: [Step]) -> Bool {
+  is_lost = step.action is :blocked_by(_) or (file.role is :source and date is none)
+  is_written = step.action is :created | :rebuilt_for(_) and match file.role {
+    :link(target) => target < steps.size and steps[target].stamp is :fresh
+    else => true
   }
 
-  has_true_stamp and match step.action {
-    :created => file.is_output() and date is none
-    :rebuilt_for(input) =>
-      file.is_output() and file.inputs.has(input) and is_newer(steps, input, date, now)
-    :blocked_by(input) => (file.inputs.has(input) or file.order_only.has(input))
-      and input < steps.size
-      and steps[input].stamp is :unavailable
-    :left_alone => not file.is_output()
-      or (date is not none and every input in file.inputs {
-        input < steps.size and not is_newer(steps, input, date, now)
-      })
+  match step.stamp {
+    :unavailable => is_lost
+    :fresh => is_written
+    :absent => not is_lost and not is_written and (date is none or file.role is :phony)
+    :dated(time) => not is_lost and not is_written and date == time and file.role is not :phony
   }
+}
+
+spec fn is_available(steps: [Step], input: Id) -> Bool {
+  input < steps.size and steps[input].stamp is not :unavailable
 }
 
 spec fn is_newer(steps: [Step], input: Id, date: Time?, now: Time) -> Bool {
