@@ -41,7 +41,9 @@ pub fn examine(folder: Path, names: [Text]) -> List<Sighting> {
     path = if name.starts_with("/") { name } else { "{base}/{name}" }
     own = look_up(path, follow: false)
     is_link = own?.kind == :link
-    metadata = if is_link { look_up(path, follow: true) } else { own }
+
+    // Only a look that follows links insists that a name with a final slash is a folder.
+    metadata = if is_link or name.ends_with("/") { look_up(path, follow: true) } else { own }
     status = metadata.map(found => Status {
       modified: times.from_file_time(found.modified),
       changed: times.from_file_time(found.changed),

@@ -28,6 +28,11 @@ test "a loop of links is missing" {
   expect sighting(each("a", "a/b")).status is none
 }
 
+test "a name with a final slash has to be a folder" {
+  Fs.files["src/a.h"] = []
+  expect sighting("src/").status is not none and sighting("src/a.h/").status is none
+}
+
 test "a file that can't be examined isn't taken to be missing" {
   Fs.files["secret/a.h"] = []
   file_details.chmod("secret", 0)
