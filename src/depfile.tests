@@ -5,7 +5,7 @@ test "reads what gcc -MD -MP writes" {
 }
 
 test "reads several targets, order-only inputs and comments" {
-  colon = each(":", " :", " &:")
+  colon = each(":", " :", " &:", "&:")
   expect parse("# top\na ./b{colon} .//c ./ | d # e: f").rules
     == [Rule { targets: ["a", "b"], inputs: ["c", "./"], order_only: ["d"] }]
 }
@@ -17,6 +17,7 @@ test "a recipe is noticed, but not read" {
 
 test "special targets aren't files" {
   expect parse(".PHONY: all clean\n.SUFFIXES: .c\n") == Depfile { phony: ["all", "clean"] }
+  expect parse(".PHONY: | all\n.NOTINTERMEDIATE:") == Depfile { phony: ["all"] }
 }
 
 test "undoes make's escapes" {
@@ -30,7 +31,10 @@ test "a name that isn't UTF-8 is kept" {
 
 test "what only make could understand is refused, with its line" {
   (line, problem): (Str, Problem) = each(
-    ("include x.d", :not_a_rule),
+    ("a.o a.c", :not_a_rule),
+    ("include x.d", :directive),
+    ("export a: b", :directive),
+    ("vpath a.c src:lib", :directive),
     (": a", :not_a_rule),
     ("a: b | c | d", :not_a_rule),
     ("CC := gcc", :variable),
@@ -38,9 +42,20 @@ test "what only make could understand is refused, with its line" {
     ("%.o: %.c", :pattern),
     ("a: *.c", :pattern),
     ("a: ~/b", :pattern),
+    ("a: ./~ann/b", :pattern),
+    ("a.o: [a].c", :pattern),
+    (".c.o:", :suffix_rule),
+    ("a ./.sh: b", :suffix_rule),
+    (".SUFFIXES: .c .hex", :suffix_rule),
+    ("a: -lm", :library),
+    (`a: b\|c`, :unclear_escape),
+    (`a: b\ `, :unclear_escape),
+    ("a: b\rc", :odd_space),
     ("a:: b", :second_colon),
     ("lib.a(a.o): a.o", :archive_member),
+    ("a: lib.a(a.o b.o)", :archive_member),
     (".SECONDARY:", :special_target),
+    ("a: b .WAIT c", :special_target),
     ("a: b\0", :zero_byte),
   )
   expect parse("x: \\\n y\n{line}\n") fails Error { line_number: 3, problem: found }
@@ -48,6 +63,15 @@ test "what only make could understand is refused, with its line" {
 }
 
 expect parse("\tcc a.c") fails Error { line_number: 1, problem: :stray_recipe }
+expect parse("a: b \\\n c \\") fails Error { line_number: 2, problem: :cut_short }
+
+test "a name that only resembles make's syntax is a file" {
+  name: Text = each(".config", ".config.h", "a.c.o", "out/.c.o", "include", "a~", "a-lm", "(a).c")
+  expect parse("{name}: {name}").rules == [Rule { targets: [name], inputs: [name] }]
+}
+
+expect parse(`a: b\\\` + "\nc").rules[0].inputs == ["b c"]
+expect parse("\u{feff}a: b").rules == [Rule { targets: ["a"], inputs: ["b"] }]
 
 table Piece       | plain: Str | written: Str {
   letter          | "a"        | "a"
@@ -59,10 +83,14 @@ table Piece       | plain: Str | written: Str {
   backslash_space | `\ `       | `\\\ `
 }
 
-test "an escaped name reads back" (first: Piece, rest: List<Piece>) {
+test "an escaped name reads back, unless it ends with a space" (first: Piece, rest: List<Piece>) {
   name = first.plain + rest.map(piece => piece.plain).join("")
   written = first.written + rest.map(piece => piece.written).join("")
-  expect parse("{written}: {written}").rules == [Rule { targets: [name], inputs: [name] }]
+  if name.ends_with(" ") {
+    expect parse("{written}: {written}") fails Error { problem: :unclear_escape, .. }
+  } else {
+    expect parse("{written}: {written}").rules == [Rule { targets: [name], inputs: [name] }]
+  }
 }
 
 test "any bytes are read or refused" (picks: List<u8>) {
