@@ -17,7 +17,8 @@ pub fn left_behind(outlook: Forecast, is_due: [Bool]) -> List<Finding?> {
 }
 
 fn missed_change(outlook: Forecast, output: Status, input: Id) -> Reason? {
-  if outlook.first[input].stamp is :fresh { return :misses_rebuild(input) }
+  // A link changes with its target, even if make leaves the link alone.
+  if outlook.first[outlook.origin(input)].stamp is :fresh { return :misses_rebuild(input) }
 
   // The output was last written no later than its change time. The input's own date is only
   // believed if it's ahead of neither the clock nor its own change time.

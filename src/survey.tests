@@ -199,3 +199,14 @@ test "a link keeps up if its target shares in that last rebuild" {
     .found(:repeating_later)
     .is_empty()
 }
+
+test "a future output misses a rebuild behind a link that's left alone" {
+  result = survey_of([
+    file("a.c", :source, at(20)),
+    file("a.so.1", :output, at(10), [0]),
+    file("a.so", :link(1), at(10), [1]),
+    file("app", :output, at(30), [2]),
+  ])
+  expect result.reasons(:stale) == [(3, :misses_rebuild(2))]
+  expect result.expiries(:stale) == [(3, :permanent)]
+}
