@@ -16,6 +16,15 @@ fn Survey.about(self, effects: [Effect]) -> List<Finding> {
 
 fn ids(found: [Finding]) -> Set<Id> { Set.of(found.map(finding => finding.file)) }
 
+fn outputs(files: [File]) -> Set<Id> {
+  var found = Set<Id>()
+  for id, each in files {
+    if each.is_output() { found.add(id) }
+  }
+
+  found
+}
+
 fn Finding.holds_at(self, time: Time) -> Bool {
   if @root.expiry is :at(end) { time < end } else { true }
 }
@@ -55,6 +64,73 @@ test "an output is stale only if it's reported, and not after its expiry" (seed:
         if each.is_output() and model.is_stale(id) { expect reported.has(id) }
       }
     }
+  })
+}
+
+test "an output that's reported as stale really is, after the next build" (seed: u32) {
+  for_projects(seed, (files, found) => {
+    var model = Machine(files)
+    _ = model.make()
+    expect ids(found.about([:stale])).keys().all(id => model.is_stale(id))
+  })
+}
+
+test "just the outputs that make fails on are reported as blocked" (seed: u32) {
+  for_projects(seed, (files, found) => {
+    var model = Machine(files)
+    _ = model.make()
+    expect ids(found.about([:blocked])).intersection(outputs(files))
+      == model.failed.intersection(outputs(files))
+  })
+}
+
+// The last moment at which a file with this date can really have been written.
+fn latest_moment(date: Time) -> Time {
+  if date % times.second == 0 { date + times.second - 1 } else { date }
+}
+
+test "a tie is reported just where an input may be later than an output that's left alone" (
+  seed: u32,
+) {
+  for_projects(seed, (files, found) => {
+    var model = Machine(files), doubtful = Set<Id>()
+    ran = model.make()
+    for id, each in files {
+      is_left_alone = each.role is :output and not ran.has(id) and not model.failed.has(id)
+      has_tie = each.modified() is some(own)
+        and each.inputs.any(
+          input => files[input].modified() is some(date) and date <= own <= latest_moment(date)
+        )
+      if (is_left_alone and has_tie) or each.inputs.any(input => doubtful.has(input)) {
+        doubtful.add(id)
+      }
+    }
+
+    expect ids(found.about([:tied])).intersection(outputs(files))
+      == doubtful.intersection(outputs(files))
+  })
+}
+
+test "a rebuild is called needless just if exact times could have spared it" (seed: u32) {
+  for_projects(seed, (files, found) => {
+    var model = Machine(files), spared = Set<Id>()
+    ran = model.make()
+    once = ran.difference(model.make())
+    for id, each in files {
+      own = each.modified() else continue
+      is_needed = each.inputs.any(input => {
+        target = model.follow(input)
+        if ran.has(target) and ran.has(input) {
+          own <= now and not spared.has(input)
+        } else {
+          files[input].modified() is some(date) and date > latest_moment(own)
+        }
+      })
+
+      if once.has(id) and not is_needed { spared.add(id) }
+    }
+
+    expect ids(found.about([:needless])) == spared
   })
 }
 
