@@ -8,6 +8,7 @@ import ./times { Time }
 pub data Machine {
   files: List<File>,
   dates: List<Time?>,
+  changed: List<Time>,
   clock: Time = now,
   has_missed_change: List<Bool>,  // An input was written, and the file hasn't been made since.
   failed: Set<Id> = Set(),        // what the last build couldn't make
@@ -17,6 +18,7 @@ pub fn Machine.new(files: [File]) -> Machine {
   Machine {
     files,
     dates: files.map(each => each.status?.modified),
+    changed: files.map(each => each.status?.changed else 0),
     has_missed_change: files.map(_ => false),
   }
 }
@@ -33,6 +35,7 @@ pub fn Machine.stat(self, id: Id) -> Time? {
 pub fn Machine.write(edit self, id: Id) {
   @clock += 1
   @dates[id] = @clock
+  @changed[id] = @clock
   @has_missed_change[id] = false
   for user in 0..@files.size {
     if @files[user].role is :output and @files[user].inputs.any(input => @follow(input) == id) {
@@ -95,9 +98,9 @@ const roles: List<Role> = [
 ]
 
 // Passes on many small projects, whose files are named f0, f1 and so on.
-pub fn for_random_projects(seed: u32, check: fn(List<File>)) {
+pub fn for_random_projects(seed: u32, count: Int = 200, check: fn(List<File>)) {
   var rng = random.new(seed)
-  for _ in 0..200 {
+  for _ in 0..count {
     var files = List<File>()
     for _ in 0..2 + rng.below(7) { files.push(random_file(edit rng, files)) }
     check(files)
