@@ -52,6 +52,9 @@ Findings:
   second. A file never ties with itself under another name.
 - An edit has been hidden if an input was modified after its output's change time (ctime), yet the
   output is left alone. That's still found after the output's future date has passed.
+- Not finding one doesn't clear an output: `chmod`, a copy or a fast clock can move its change time past
+  the edit. So a future output is only said to expire "unless it has hidden an edit by then". Once its
+  date has passed, such an edit isn't reported at all.
 - An expiry is rounded up to a whole second. The first build after it is the last to show the problem.
 - A finding is put down to its longest-lasting root. A root's expiry is the latest of its own date and
   its findings', so a future output that has already hidden a change may never expire.

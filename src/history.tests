@@ -3,6 +3,7 @@
 import ./findings { Finding }
 import ./machine { Machine, for_random_projects }
 import ./project { File, Id, Project, Status }
+import ./report { Report }
 import ./samples { at }
 import ./survey { Survey }
 import ./times { Time }
@@ -113,5 +114,27 @@ test "a hidden edit is found until its trace is lost, and is never made up" (
     stale = history.stale_for_good()
     expect found.all(finding => stale.has(finding.file) and finding.root.expiry is :permanent)
     if not history.is_trace_lost { expect found.map(finding => finding.file) == stale }
+  })
+}
+
+test "a future output that has hidden an edit is never simply said to expire" (
+  seed: u32,
+  before: Events,
+  after: Events,
+) {
+  after_each_event(seed, before + [:date_ahead] + after, history => {
+    now = history.model.clock
+    is_ahead = history.model.dates[history.skewed] is some(date) and date > now
+    if not is_ahead or history.stale_for_good().is_empty() { return }
+
+    summary = Report { files: history.disk(), now }.summary(history.survey(), names_all: true)
+    line = summary.lines().first_where(each => each.starts_with("    f{history.skewed} ")) else ""
+    expect line.ends_with(
+      if history.is_trace_lost and line.contains("; expires") {
+        ", unless it has hidden an edit by then"
+      } else {
+        "; never expires by itself"
+      }
+    )
   })
 }

@@ -83,18 +83,26 @@ fn Report.section(self, section: Section) -> Text {
 
 fn Report.root_line(self, root: Root) -> Text {
   detail = if root.fault is :circular(input) { " depends on {@name(input)}" } else { "" }
-  "{@described(root.file)}{detail}; {@expiry(root.expiry)}"
+  "{@described(root.file)}{detail}; {@root_expiry(root)}"
+}
+
+// A change time can show that an output has hidden an edit, but never that it hasn't: a chmod, a
+// copy or the fast clock itself may have moved it past the edit. A hidden edit outlasts the date.
+fn Report.root_expiry(self, root: Root) -> Text {
+  is_unsure = root.fault is :future_output and root.expiry is :at(_)
+  @expiry(root.expiry) + if is_unsure { ", unless it has hidden an edit by then" } else { "" }
 }
 
 fn Report.others_line(self, others: [Root]) -> Text {
   require not others.is_empty()
 
-  var last = others[0].expiry
+  var last = others[0]
   for root in others {
-    if root.expiry.outlasts(last) { last = root.expiry }
+    if root.expiry.outlasts(last.expiry) { last = root }
   }
 
-  "and {others.size.with_commas()} more, which --roots lists; the longest-lasting {@expiry(last)}"
+  count = others.size.with_commas()
+  "and {count} more, which --roots lists; the longest-lasting {@root_expiry(last)}"
 }
 
 fn Report.evidence(self, id: Id, reason: Reason) -> Text {

@@ -67,6 +67,11 @@ touch -d '+1 hour' a.o
 sleep 1.1
 touch a.c
 "$PROGRAM" rules.d | grep -q '^    a.o (.*) was really written by .*, before a.c ('
+"$PROGRAM" --roots rules.d | grep -q '^    a.o (.*); never expires by itself$'
+
+# That's the only trace of the edit. Once it's gone, the report mustn't promise an expiry.
+chmod g+w a.o
+"$PROGRAM" --roots rules.d | grep -q '^    a.o (.*); expires .*, unless it has hidden an edit by then$'
 
 begin whole-seconds
 dated 09:00:00 a.c b.o
