@@ -55,7 +55,8 @@ Findings:
 - Not finding one doesn't clear an output: `chmod`, a copy or a fast clock can move its change time past
   the edit. So a future output is only said to expire "unless it has hidden an edit by then". Once its
   date has passed, such an edit isn't reported at all.
-- An expiry is rounded up to a whole second. The first build after it is the last to show the problem.
+- An expiry is rounded up to a whole second, and the wait for it to its two largest units. The first
+  build after it is the last to show the problem. It takes it that a build runs after each future date.
 - A finding is put down to its longest-lasting root. A root's expiry is the latest of its own date and
   its findings', so a future output that has already hidden a change may never expire.
 - Every future date that matters is a root, even below another, since each has to be mended. An input's

@@ -53,11 +53,21 @@ pub fn show(at: Time) -> Text {
   "{whole.trim_suffix("Z")}{decimals}Z"
 }
 
-// Shows roughly how long a span is, in its two largest units.
+// The seconds in a span, rounded up so that two units show them all.
+fn rough_seconds(span: Time) -> i128 {
+  require span > 0
+  claim result * second >= span
+
+  seconds = round_up(span) / second
+  step: i128 = if seconds < 3600 { 1 } else if seconds < 86_400 { 60 } else { 3600 }
+  (seconds + step - 1) / step * step
+}
+
+// Shows a span in its two largest units, and never as shorter than it is.
 pub fn show_span(span: Time) -> Text {
   require span > 0
 
-  seconds = round_up(span) / second
+  seconds = rough_seconds(span)
   largest = units.find_where(((size, _)) => size <= seconds) else panic("a span is at least 1s")
   (size, name) = units[largest]
   var text = "{seconds / size}{name}"

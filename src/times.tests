@@ -19,6 +19,18 @@ test "rounding works on both sides of 1970" {
 test "a span is shown in its two largest units" {
   expect show_span(1) == "1s"
   expect show_span(61 * second) == "1m 1s"
-  expect show_span(7205 * second) == "2h"
-  expect show_span(90_061 * second) == "1d 1h"
+  expect show_span(7200 * second) == "2h"
+  expect show_span(7205 * second) == "2h 1m"
+  expect show_span(86_399 * second) == "1d"
+  expect show_span(90_061 * second) == "1d 2h"
+}
+
+test "a span reads back as no shorter, and little longer" (seconds: u32, nanos: u32) {
+  span = from_parts(seconds, nanos) + 1
+  lengths = Map.of_pairs([("s", 1), ("m", 60), ("h", 3600), ("d", 86_400)])
+  shown = show_span(span)
+    .words()
+    .list()
+    .sum(word => (word[..word.size - 1].to_int() else 0) * lengths[word.last_bytes(1)])
+  expect span <= shown * second <= span + max(second, span / 24)
 }

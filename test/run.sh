@@ -51,10 +51,10 @@ Surveyed 4 files (3 outputs) at 12:00:00Z.
 
 ROOTS OF THE TROUBLE (1)
   Inputs dated in the future. Touch each.
-    vendor/hal.h (15:00:00.250000000Z); expires 15:00:01Z, in 3h
+    vendor/hal.h (15:00:00.250000000Z); expires 15:00:01Z, in 3h 1m
 
 REBUILT BY EVERY BUILD (3)
-  Because of vendor/hal.h; expires 15:00:01Z, in 3h
+  Because of vendor/hal.h; expires 15:00:01Z, in 3h 1m
     a.o (09:00:00.500000000Z) depends on vendor/hal.h (15:00:00.250000000Z), which is dated in the future
     b.o (09:00:00.500000000Z) depends on vendor/hal.h (15:00:00.250000000Z), which is dated in the future
     fw.elf (09:00:01.500000000Z) depends on a.o, which keeps being rebuilt
@@ -105,15 +105,15 @@ Surveyed 8 files (1 output) at 12:00:00Z.
 
 ROOTS OF THE TROUBLE (7)
   Inputs dated in the future. Touch each.
-    7.h (13:00:07Z); expires 13:00:07Z, in 1h
-    1.h (13:00:01Z); expires 13:00:01Z, in 1h
-    2.h (13:00:02Z); expires 13:00:02Z, in 1h
-    3.h (13:00:03Z); expires 13:00:03Z, in 1h
-    4.h (13:00:04Z); expires 13:00:04Z, in 1h
-    and 2 more, which --roots lists; the longest-lasting expires 13:00:06Z, in 1h
+    7.h (13:00:07Z); expires 13:00:07Z, in 1h 1m
+    1.h (13:00:01Z); expires 13:00:01Z, in 1h 1m
+    2.h (13:00:02Z); expires 13:00:02Z, in 1h 1m
+    3.h (13:00:03Z); expires 13:00:03Z, in 1h 1m
+    4.h (13:00:04Z); expires 13:00:04Z, in 1h 1m
+    and 2 more, which --roots lists; the longest-lasting expires 13:00:06Z, in 1h 1m
 
 REBUILT BY EVERY BUILD (1)
-  Because of 7.h; expires 13:00:07Z, in 1h
+  Because of 7.h; expires 13:00:07Z, in 1h 1m
     a.o (missing) depends on 7.h (13:00:07Z), which is dated in the future
 END
 [ "$("$PROGRAM" --now 2020-01-08T12:00:00Z --roots rules.d | grep -c '^    [1-7]\.h ')" = 7 ]
@@ -130,7 +130,7 @@ ROOTS OF THE TROUBLE (1)
     fw.elf (14:00:00.500000000Z); never expires by itself
 
 REBUILT BY EVERY BUILD (1)
-  Because of fw.elf; expires 14:00:01Z, in 2h
+  Because of fw.elf; expires 14:00:01Z, in 2h 1m
     fw.bin (09:00:00.500000000Z) depends on fw.elf (14:00:00.500000000Z), which is dated in the future
 
 WRONGLY LEFT ALONE, OR MADE FROM SOMETHING THAT IS (2)
@@ -139,7 +139,7 @@ WRONGLY LEFT ALONE, OR MADE FROM SOMETHING THAT IS (2)
     fw.bin (09:00:00.500000000Z) is made from fw.elf
 
 ABLE TO HIDE EDITS (2)
-  Because of fw.elf; expires 14:00:01Z, in 2h
+  Because of fw.elf; expires 14:00:01Z, in 2h 1m
     fw.elf (14:00:00.500000000Z) is dated in the future
     fw.bin (09:00:00.500000000Z) is made from fw.elf
 
