@@ -59,6 +59,8 @@ Findings:
   build after it is the last to show the problem. It takes it that a build runs after each future date.
 - A finding is put down to its longest-lasting root. A root's expiry is the latest of its own date and
   its findings', so a future output that has already hidden a change may never expire.
+- A chain line gives that root's cause. So a link to a future file may be rebuilt now for another input
+  than the one that's named, which only "will keep being rebuilt".
 - Every future date that matters is a root, even below another, since each has to be mended. An input's
   date doesn't matter if it's only order-only, or only feeds phony targets.
 - An ordinary rebuild, after an edit or of a missing output, is listed but isn't trouble.

@@ -68,8 +68,13 @@ fn driven_by(outlook: Forecast, id: Id, driver: Finding) -> Reason {
   if driver.reason is :missing { return :input_absent(input) }
 
   own_date = max(outlook.dates_between[id] else outlook.now, outlook.now)
-  is_ahead = outlook.dates_between[input] is some(date) and date > own_date
-  if is_ahead { :input_ahead(input) } else { :input_repeats(input) }
+  origin = outlook.origin(input)
+  if outlook.first[origin].stamp is :dated(date) and date > own_date { return :input_ahead(input) }
+  if outlook.second[origin].is_rebuilt() {
+    :input_repeats(input)
+  } else {
+    :input_will_repeat(input)
+  }
 }
 
 // A future date only presses on other files if the next build leaves it in place.

@@ -36,6 +36,7 @@ pub type Reason =
   | input_unavailable(Id)
   | input_ahead(Id)
   | input_repeats(Id)
+  | input_will_repeat(Id)
   | lags_behind(Id)
   | made_from(Id)
   | misses_rebuild(Id)
@@ -51,7 +52,8 @@ pub fn Reason.input(self) -> Id? {
     :older_than(input) | :input_absent(input) | :input_rebuilt(input) => input
     :input_unavailable(input) | :made_from(input) => input
     :misses_rebuild(input) | :misses_edit(input) | :ties_with(input) => input
-    :input_ahead(input) | :input_repeats(input) | :lags_behind(input) => input
+    :input_ahead(input) | :input_repeats(input) | :input_will_repeat(input) => input
+    :lags_behind(input) => input
   }
 }
 

@@ -97,7 +97,7 @@ const roles: List<Role> = [
   :phony,
 ]
 
-// Passes on many small projects, whose files are named f0, f1 and so on.
+// Passes on many small projects, whose files are named f0, f1 and so on, in the folder /.
 pub fn for_random_projects(seed: u32, count: Int = 200, check: fn(List<File>)) {
   var rng = random.new(seed)
   for _ in 0..count {
@@ -121,7 +121,8 @@ fn random_file(edit rng: random.Rng, earlier: [File]) -> File {
       and rng.below(4) == 0
       and rng.choice(made.inputs) is some(target)
       and can_link(earlier, made.inputs, target) {
-    return File { ..made, role: :link(target), status: earlier[target].status }
+    leads_to = earlier[target].leads_to else "/{earlier[target].name}"
+    return File { ..made, role: :link(target), status: earlier[target].status, leads_to }
   }
 
   made

@@ -114,9 +114,10 @@ fn Report.evidence(self, id: Id, reason: Reason) -> Text {
     :input_rebuilt(input) => "depends on {@name(input)}, which is rebuilt"
     :input_unavailable(input) => "needs {@described(input)}, which can't be made"
     :input_ahead(input) => "depends on {@described(input)}, which is dated in the future"
-    :input_repeats(input) => "depends on {@name(input)}, which keeps being rebuilt"
+    :input_repeats(input) => "depends on {@followed(input)}, which keeps being rebuilt"
+    :input_will_repeat(input) => "depends on {@followed(input)}, which will keep being rebuilt"
     :made_from(input) => "is made from {@name(input)}"
-    :misses_rebuild(input) => "is left alone although {@name(input)} is rebuilt"
+    :misses_rebuild(input) => "is left alone although {@followed(input)} is rebuilt"
     :misses_edit(input) => {
       written = @files[id].status?.changed else panic("only a file that exists is left alone")
       "was really written by {times.show(written)}, before {@described(input)}"
@@ -140,12 +141,17 @@ fn Report.expiry(self, expiry: Expiry) -> Text {
 
 fn Report.name(self, id: Id) -> Text { printf.replace_control_chars(@files[id].name) }
 
+// A file's name, and where it leads if it's a link, since a chain may go on from there.
+fn Report.followed(self, id: Id) -> Text {
+  place = @files[id].leads_to else return @name(id)
+  "{@name(id)} -> {printf.replace_control_chars(place)}"
+}
+
 // A file's name, and what was found on the disk.
 fn Report.described(self, id: Id) -> Text {
   file = @files[id]
   if file.role is :phony { return "{@name(id)} (phony)" }
 
-  link = if file.leads_to is some(place) { " -> {printf.replace_control_chars(place)}" } else { "" }
   state = if file.modified() is some(date) { times.show(date) } else { "missing" }
-  "{@name(id)}{link} ({state})"
+  "{@followed(id)} ({state})"
 }

@@ -210,3 +210,23 @@ test "a future output misses a rebuild behind a link that's left alone" {
   expect result.reasons(:stale) == [(3, :misses_rebuild(2))]
   expect result.expiries(:stale) == [(3, :permanent)]
 }
+
+test "an input that the build has just written isn't said to be dated in the future" {
+  result = survey_of([
+    file("gone.h", :placeholder, none),
+    file("stamp", :output, at(-9), [0]),
+    file("a.conf", :source, at(-8)),
+    file("link", :link(2), at(-8), [1, 2]),
+  ])
+  expect result.reasons(:repeating) == [(1, :input_absent(0)), (3, :input_repeats(1))]
+}
+
+test "an input that only repeats once its date has passed isn't said to repeat already" {
+  result = survey_of([
+    file("gone.h", :placeholder, none),
+    file("a.o", :output, at(-9), [0]),
+    file("a.elf", :output, at(10), [1]),
+    file("a.bin", :output, at(20), [2]),
+  ])
+  expect result.reasons(:repeating_later) == [(2, :input_repeats(1)), (3, :input_will_repeat(2))]
+}
