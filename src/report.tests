@@ -1,13 +1,15 @@
 // Reads the printed reports of random projects as a person would, and checks what they say against
 // the files and the model of make.
+import time
 import ./machine { Machine, for_random_projects }
 import ./project { Project }
 import ./samples { at, now }
 
 // An indented line that starts with a file.
 data Line {
-  heading: Text,
-  root: Id?,  // from the "Because of" above it
+  heading: Text,      // its section's, or for a root, the one above its group
+  expiry: Text = "",  // its own, or else that of the "Because of" above it
+  root: Id?,          // from the "Because of" above it
   file: Id,
   input: Id?,   // the other file that it names
   behind: Id?,  // the same, or where that's said to lead if it's a link
@@ -15,9 +17,6 @@ data Line {
 }
 
 data Reading { files: List<File>, roots: List<Line> = [], links: List<Line> = [] }
-
-const repeating = "REBUILT BY EVERY BUILD"
-const repeating_later = "REBUILT BY EVERY BUILD, ONCE THEIR OWN DATES HAVE PASSED"
 
 fn named_files(text: Str) -> List<Id> {
   text.words().filter_map(
@@ -39,16 +38,27 @@ fn read(files: [File]) -> Reading {
   wording = Report { files, now }
   printed = wording.summary(found, names_all: true) + wording.chains(found)
 
-  var reading = Reading { files }, heading = "", root: Id? = none
+  var reading = Reading { files }, heading = "", root: Id? = none, expiry = ""
+  var is_among_roots = false
   for text in printed.lines() {
     if not text.starts_with(" ") {
       heading = text.cut_text(" (").0
       root = none
+      expiry = ""
+      is_among_roots = heading == "ROOTS OF THE TROUBLE"
     } else if text.starts_with("  Because of ") {
       root = named_files(text)[0]
-    } else if text.starts_with("    ") {
-      line = read_line(files, heading, root, text.trim_start())
-      if heading.starts_with("ROOTS") { reading.roots.push(line) } else { reading.links.push(line) }
+      expiry = text.cut_text("; ").1 else ""
+    } else if not text.starts_with("    ") {
+      heading = text.trim_start()
+    } else if is_among_roots {
+      (start, own_expiry) = text.trim_start().cut_text("; ")
+      reading.roots.push(Line {
+        ..read_line(files, heading, none, start),
+        expiry: own_expiry else "",
+      })
+    } else {
+      reading.links.push(Line { ..read_line(files, heading, root, text.trim_start()), expiry })
     }
   }
 
@@ -89,6 +99,9 @@ fn for_reports(seed: u32, check: fn(Reading)) {
   })
 }
 
+// There's one just after each future date that the random projects use, and one a second later.
+const build_times: List<Time> = [at(10), at(10) + 200, at(11), at(20), at(21), at(30), at(31)]
+
 // What the model of make does with a project.
 data Facts {
   files: List<File>,
@@ -104,8 +117,8 @@ fn Facts.new(files: [File]) -> Facts {
   after_first = copy model
   second = model.make()
   var some_day = copy second
-  for time in [at(10), at(10) + 200, at(11), at(20), at(21), at(30), at(31)] {
-    model.clock = time
+  for moment in build_times {
+    model.clock = moment
     for _ in 0..2 { some_day.add_all(model.make()) }
   }
 
@@ -192,5 +205,117 @@ test "following the lines ends at the root that's blamed, and the report names i
     expect reading.links.filter(line => not reading.has_whole_chain(line)) == []
     named = reading.roots.map(line => line.file)
     expect reading.links.all(line => if line.root is some(root) { named.has(root) } else { true })
+  })
+}
+
+fn Reading.listed(self, heading: Str) -> Set<Id> {
+  Set.of(@links.filter(line => line.heading.starts_with(heading)).map(line => line.file))
+}
+
+test "each rebuild is printed, and each output that's dated ahead or made from one" (seed: u32) {
+  for_reports(seed, reading => {
+    facts = Facts(reading.files)
+    later = reading.listed("REBUILT BY EVERY BUILD, ONCE")
+    expect reading.listed("REBUILT BY EVERY BUILD").difference(later) == facts.second
+    expect reading.listed("REBUILT ONCE") == facts.first.difference(facts.second)
+
+    var can_hide = Set<Id>()
+    for id, file in reading.files {
+      is_ahead = file.is_output() and is_before(now, file.modified())
+      if is_ahead or file.inputs.any(input => can_hide.has(input)) { can_hide.add(id) }
+      if file.is_output() {
+        expect reading.listed("ABLE TO HIDE").has(id) == can_hide.has(id)
+      }
+    }
+  })
+}
+
+// When the line says that its problem ends, or none if that's never.
+fn Line.end(self) -> Time? {
+  if @expiry == "never expires by itself" { return none }
+  if @expiry == "expires with the next build" { return now }
+
+  (date, wait) = @expiry.trim_prefix("expires ").cut_text(", in ")
+  end = times.from_parts((time.parse(date) else panic("a bad date: {date}")).seconds(), 0)
+  expect wait?.cut(',').0 == times.show_span(end - now)
+  end
+}
+
+// Whether the line's problem is still there after the first build at `end`.
+fn Line.outlives(self, files: [File], end: Time) -> Bool {
+  var model = Machine(files), rebuilt = Set<Id>()
+  for moment in [now] + build_times.filter(each => each < end) + [end] {
+    model.clock = max(model.clock, moment)
+    rebuilt.add_all(model.make())
+  }
+
+  if @heading.starts_with("REBUILT") { return model.make().has(@file) }
+  if @heading == "CAN'T BE BUILT" { return true }
+  if files[@file].role is not :output or model.failed.has(@file) { return false }
+  if @heading.starts_with("PERHAPS") { return not rebuilt.has(@file) }
+  if @heading.starts_with("WRONGLY") { return model.is_stale(@file) or not rebuilt.has(@file) }
+
+  var edited = Machine(files)
+  edited.clock = end
+  for id, file in files {
+    if file.role is :source { edited.write(id) }
+  }
+
+  _ = edited.make()
+  edited.is_stale(@file)
+}
+
+test "no problem outlives the expiry that's printed above it, or at its root" (seed: u32) {
+  for_reports(seed, reading => {
+    for line in reading.links {
+      if line.root is none { continue }
+      end = line.end()
+      if end is some(last) {
+        expect (line, line.outlives(reading.files, last)) == (line, false)
+      }
+
+      expect reading.roots.any(
+        root => root.file == line.root
+          and (root.end() is none or root.end() == end or is_before(end, root.end()))
+      )
+    }
+  })
+}
+
+// Whether a root is what its heading calls it.
+fn Reading.is_rightly_named(self, root: Line) -> Bool {
+  file = @files[root.file]
+  is_ahead = is_before(now, file.modified())
+  is_blamed = @links.any(line => line.root == root.file)
+  is_compared = @files.any(user => user.is_output() and user.inputs.has(root.file))
+  match root.heading.cut('.').0 {
+    "Inputs dated in the future" => is_ahead and is_compared and not file.is_output()
+    "Outputs dated in the future" => is_ahead and file.role is :output
+    "Outputs whose future dates have passed, but hid an edit first" =>
+      file.role is :output and not is_ahead and is_before(file.status?.changed, file.modified())
+    "Missing inputs whose rules are empty" =>
+      file.role is :placeholder and file.status is none and is_compared
+    "Missing inputs that no rule makes" => file.role is :source and file.status is none
+    "Phony targets that real outputs depend on" => file.role is :phony and is_compared
+    "Links that stay older than an input" => file.role is :link(_) and is_blamed
+    "Inputs that may have changed just after an output was made" => is_compared and is_blamed
+    "Outputs rounded to whole seconds, which may be all that makes them look old" =>
+      file.is_output() and file.modified() is some(date) and date % times.second == 0
+    else => false
+  }
+}
+
+test "each root is what it's called, and each future date that's compared is a root" (seed: u32) {
+  for_reports(seed, reading => {
+    expect reading.roots.filter(root => not reading.is_rightly_named(root)) == []
+    for id, file in reading.files {
+      if not file.is_output() { continue }
+      for compared in [id] + file.inputs {
+        ahead = Machine(reading.files).follow(compared)
+        date = reading.files[ahead].modified()
+        if reading.files[ahead].role is :phony or not is_before(now, date) { continue }
+        expect reading.roots.any(root => root.file == ahead and not is_before(root.end(), date))
+      }
+    }
   })
 }
