@@ -1,5 +1,5 @@
 // Predicts one run of `make -k` from the files' times alone.
-import ./project { File, Id, is_ordered }
+import ./project { File, Id, end_of_links, is_ordered, origin }
 import ./times { Time }
 
 pub type Action =
@@ -37,7 +37,10 @@ pub fn predict(files: [File], dates: [Time?], now: Time) -> List<Step> {
     has_due_action(files[id], dates[id], result[id].action, result, now)
   }
 
-  claim every id in 0..files.size { has_true_stamp(files[id], dates[id], result[id], result) }
+  claim every id in 0..files.size {
+    has_true_stamp(files, files[id], dates[id], result[id], result)
+  }
+
   claim every id in 0..files.size {
     if result[id].is_rebuilt() { has_evidence(files, dates, id) }
   }
@@ -49,7 +52,7 @@ pub fn predict(files: [File], dates: [Time?], now: Time) -> List<Step> {
   var steps = List<Step>()
   for id, file in files {
     action = choose_action(file, dates[id], steps, now)
-    steps.push(Step { action, stamp: stamp_after(file, dates[id], action, steps) })
+    steps.push(Step { action, stamp: stamp_after(files, id, dates[id], action, steps) })
   }
 
   steps
@@ -71,17 +74,17 @@ fn first_unavailable(inputs: [Id], steps: [Step]) -> Id? {
   inputs.first_where(input => steps[input].stamp is :unavailable)
 }
 
-fn stamp_after(file: File, date: Time?, action: Action, steps: [Step]) -> Stamp {
+fn stamp_after(files: [File], id: Id, date: Time?, action: Action, steps: [Step]) -> Stamp {
   if action is :blocked_by(_) { return :unavailable }
 
   unchanged: Stamp = if date is some(own_time) { :dated(own_time) } else { :absent }
-  match file.role {
+  match files[id].role {
     :source => if date is none { :unavailable } else { unchanged }
     :placeholder => unchanged
     :phony => :absent
     :output => if action is :left_alone { unchanged } else { :fresh }
-    // Make only looks at a link again if it has remade it, and then sees its target's time.
-    :link(target) => if action is not :left_alone and steps[target].stamp is :fresh {
+    // Make only looks at a link again if it has remade it, and then sees through every link.
+    :link(target) => if action is not :left_alone and steps[origin(files, target)].stamp is :fresh {
       :fresh
     } else {
       unchanged
@@ -135,10 +138,10 @@ spec fn has_due_action(file: File, date: Time?, action: Action, steps: [Step], n
 }
 
 // Just one stamp is true of a file, given what was done to it.
-spec fn has_true_stamp(file: File, date: Time?, step: Step, steps: [Step]) -> Bool {
+spec fn has_true_stamp(files: [File], file: File, date: Time?, step: Step, steps: [Step]) -> Bool {
   is_lost = step.action is :blocked_by(_) or (file.role is :source and date is none)
   is_written = step.action is :created | :rebuilt_for(_) and match file.role {
-    :link(target) => target < steps.size and steps[target].stamp is :fresh
+    :link(target) => steps.get(end_of_links(files, target))?.stamp == :fresh
     else => true
   }
 

@@ -40,3 +40,13 @@ test "remaking a link doesn't make it newer" {
     file("app", :output, at(-8), [2]),
   ])[2..] == [:rebuilt_for(1), :left_alone]
 }
+
+test "a link that's remade shows the new time of a file two links away" {
+  expect actions([
+    file("always", :phony, none),
+    file("a.so.1.0", :output, at(30), [0]),
+    file("a.so.1", :link(1), at(30), [1]),
+    file("a.so", :link(2), at(30), [0, 2]),
+    file("app", :output, at(20), [3]),
+  ])[1..] == [:rebuilt_for(0), :left_alone, :rebuilt_for(0), :left_alone]
+}

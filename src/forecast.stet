@@ -27,12 +27,7 @@ pub fn Forecast.new(files: [File], now: Time) -> Forecast {
   Forecast { files, now, first, dates_between, second }
 }
 
-// The file whose time this one has. That's itself, unless it's a link.
-pub fn Forecast.origin(self, id: Id) -> Id {
-  var origin = id
-  while @files[origin].role is :link(target) { origin = target }
-  origin
-}
+pub fn Forecast.origin(self, id: Id) -> Id { project.origin(@files, id) }
 
 // The root to blame if this file is dated in the future.
 pub fn Forecast.future_root(self, id: Id) -> Root? {

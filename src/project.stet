@@ -39,6 +39,31 @@ pub fn is_ordered(files: [File]) -> Bool {
   }
 }
 
+// The file whose time this one has. That's itself, unless it's a link.
+pub fn origin(files: [File], id: Id) -> Id {
+  claim if is_ordered(files) { result == end_of_links(files, id) }
+
+  var place = id
+  while files[place].role is :link(target) {
+    invariant if is_ordered(files) { end_of_links(files, place) == end_of_links(files, id) }
+
+    place = target
+  }
+
+  place
+}
+
+pub spec fn end_of_links(files: [File], id: Id) -> Id {
+  decreases id
+  claim result <= id
+
+  if id < files.size and files[id].role is :link(target) and target < id {
+    end_of_links(files, target)
+  } else {
+    id
+  }
+}
+
 // A dependency that closes a circle. Make drops it, and so does the survey.
 pub data Circular { file: Id, input: Id }
 
