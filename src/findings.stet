@@ -83,6 +83,19 @@ pub fn longer(first: Finding?, second: Finding?) -> Finding? {
   if second is some(other) and other.root.expiry.outlasts(one.root.expiry) { second } else { first }
 }
 
+// The roots name this one's file for the same fault, and don't have it expire any sooner.
+pub spec fn is_named(roots: [Root], root: Root) -> Bool {
+  any named in roots {
+    named.file == root.file
+      and named.fault == root.fault
+      and ends_no_sooner(named.expiry, root.expiry)
+  }
+}
+
+pub spec fn ends_no_sooner(expiry: Expiry, other: Expiry) -> Bool {
+  expiry is :permanent or (expiry is :at(end) and other is :at(other_end) and end >= other_end)
+}
+
 // If there's an `other`, then there's a finding too, and it expires no sooner.
 pub spec fn lasts_as_long(finding: Finding?, other: Finding?) -> Bool {
   match other?.root.expiry {

@@ -1,6 +1,6 @@
 // Words a survey for people: the roots first, and then the chains that lead from each.
 import printf
-import ./findings { Expiry, Fault, Reason, Root }
+import ./findings { Expiry, Fault, Reason, Root, ends_no_sooner }
 import ./project { File, Id }
 import ./survey { Effect, Section, Survey }
 import ./times { Time }
@@ -94,15 +94,21 @@ fn Report.root_expiry(self, root: Root) -> Text {
 }
 
 fn Report.others_line(self, others: [Root]) -> Text {
-  require not others.is_empty()
+  last = longest_lasting(others)
+  count = others.size.with_commas()
+  "and {count} more, which --roots lists; the longest-lasting {@root_expiry(last)}"
+}
 
-  var last = others[0]
-  for root in others {
+fn longest_lasting(roots: [Root]) -> Root {
+  require not roots.is_empty()
+  claim roots.has(result) and every root in roots { ends_no_sooner(result.expiry, root.expiry) }
+
+  var last = roots[0]
+  for root in roots {
     if root.expiry.outlasts(last.expiry) { last = root }
   }
 
-  count = others.size.with_commas()
-  "and {count} more, which --roots lists; the longest-lasting {@root_expiry(last)}"
+  last
 }
 
 fn Report.evidence(self, id: Id, reason: Reason) -> Text {

@@ -1,6 +1,6 @@
 // Puts all the findings about a project together, and names their roots.
 import ./endless
-import ./findings { Fault, Finding, Reason, Root }
+import ./findings { Fault, Finding, Reason, Root, ends_no_sooner, is_named }
 import ./forecast { Forecast }
 import ./hiding
 import ./next_build
@@ -19,6 +19,11 @@ pub data Survey {
 }
 
 pub fn Survey.new(surveyed: Project, now: Time) -> Survey {
+  // Each finding's root is named, and lasts at least as long as the finding.
+  claim every each in result.sections {
+    every finding in each.findings { is_named(result.roots, finding.root) }
+  }
+
   files = surveyed.files
   outlook = Forecast(files, now)
   repeats = endless.repeats(outlook)
@@ -81,8 +86,20 @@ fn evident_roots(outlook: Forecast, circular: [Circular]) -> List<Root> {
 
 // Names each root once, with its latest expiry, and puts the most often blamed first.
 fn rank(blamed: [Root]) -> List<Root> {
+  claim every root in blamed { is_named(result, root) }
+  claim every root in result { blamed.has(root) }
+
   var tally = Map<(Id, Fault), (Root, Int)>()
-  for root in blamed {
+  for at, root in blamed {
+    invariant every key, entry in tally {
+      key == (entry.0.file, entry.0.fault) and blamed.has(entry.0)
+    }
+
+    invariant every done in blamed[..at] {
+      tally.get((done.file, done.fault)) is some(entry)
+        and ends_no_sooner(entry.0.expiry, done.expiry)
+    }
+
     edit entry = tally.get_or_insert((root.file, root.fault), (root, 0))
     if root.expiry.outlasts(entry.0.expiry) { entry.0 = root }
     entry.1 += 1
