@@ -11,6 +11,14 @@ pub fn able_to_hide(outlook: Forecast) -> List<Finding?> {
     is_judged_rightly(outlook.files[id], id, outlook.now, result)
   }
 
+  claim every id in 0..result.size {
+    every date: Time {
+      if date > outlook.now and rests_on_output(outlook.files, id, date) {
+        lasts_until(result[id], date)
+      }
+    }
+  }
+
   var found = List<Finding?>()
   for id, file in outlook.files {
     own_root = if file.is_output() { outlook.future_root(id) } else { none }
@@ -19,6 +27,15 @@ pub fn able_to_hide(outlook: Forecast) -> List<Finding?> {
   }
 
   found
+}
+
+// This file is an output with that date, or a chain of inputs leads from it to one.
+pub spec fn rests_on_output(files: [File], id: Int, date: Time) -> Bool {
+  decreases max(id, 0)
+
+  if not 0 <= id < files.size { return false }
+  (files[id].role is :output | :link(_) and files[id].status?.modified == date)
+    or any input in files[id].inputs { input < id and rests_on_output(files, input, date) }
 }
 
 // A file is reported just if it's a future output or is made from a reported file, and for no less

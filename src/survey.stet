@@ -1,8 +1,8 @@
 // Puts all the findings about a project together, and names their roots.
 import ./endless
-import ./findings { Fault, Finding, Reason, Root, ends_no_sooner, is_named }
+import ./findings { Fault, Finding, Reason, Root, ends_no_sooner, is_named, lasts_until }
 import ./forecast { Forecast }
-import ./hiding
+import ./hiding { rests_on_output }
 import ./next_build
 import ./project { Circular, File, Id, Project }
 import ./stale
@@ -22,6 +22,21 @@ pub fn Survey.new(surveyed: Project, now: Time) -> Survey {
   // Each finding's root is named, and lasts at least as long as the finding.
   claim every each in result.sections {
     every finding in each.findings { is_named(result.roots, finding.root) }
+  }
+
+  // An output that's dated in the future can hide edits until then, and so can all that's made from
+  // it.
+  claim every id in 0..surveyed.files.size {
+    every date: Time {
+      if date > now
+          and surveyed.files[id].role is not :phony
+          and rests_on_output(surveyed.files, id, date) {
+        any each in result.sections {
+          each.effect is :hiding
+            and any finding in each.findings { finding.file == id and lasts_until(finding, date) }
+        }
+      }
+    }
   }
 
   files = surveyed.files
@@ -50,6 +65,13 @@ pub fn Survey.new(surveyed: Project, now: Time) -> Survey {
 
 // Lists the findings, apart from those about phony targets that no chain passes through.
 fn section(effect: Effect, files: [File], found: [Finding?]) -> Section {
+  claim result.effect == effect
+  claim every id in 0..files.size {
+    if files[id].role is not :phony and found.get(id) is some(some(finding)) {
+      result.findings.has(finding)
+    }
+  }
+
   var kept = List<Finding>(), is_cited = List.filled(files.size, false)
   for id in reverse 0..files.size {
     finding = found[id] else continue
