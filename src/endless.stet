@@ -1,7 +1,7 @@
 // Finds the outputs that are rebuilt over and over, and works out when each would stop.
-import ./findings { Expiry, Finding, Reason, Root, longest }
+import ./findings { Expiry, Finding, Reason, Root, lasts_as_long, lasts_until, longest }
 import ./forecast { Forecast }
-import ./project { Id }
+import ./project { Id, is_ordered }
 import ./times { Time }
 
 pub data Repeats {
@@ -11,10 +11,38 @@ pub data Repeats {
 }
 
 pub fn repeats(outlook: Forecast) -> Repeats {
+  require is_ordered(outlook.files)
+  require outlook.first.size == outlook.files.size, outlook.dates_between.size == outlook.files.size
+  claim result.already.size == outlook.files.size and result.later.size == outlook.files.size
+  claim every id in 0..outlook.files.size {
+    every input in outlook.files[id].inputs { outlasts_input(outlook, result, id, input) }
+  }
+
   // Says of each file how long it will keep looking newer than a newly built output.
   var pressures = List<Finding?>()
   var found = Repeats {}
   for id in 0..outlook.files.size {
+    invariant pressures.size == id and found.already.size == id and found.later.size == id
+    invariant every done in 0..id {
+      if outlook.first[done].stamp is not :unavailable
+          and outlook.files[done].role is :output
+          and found.about(done) is not none {
+        pressures[done] == found.about(done)
+      }
+    }
+
+    invariant every done in 0..id {
+      if found.about(done) is not none { outlook.first[done].stamp is not :unavailable }
+    }
+
+    invariant every done in 0..id {
+      if future_source_date(outlook, done) is some(date) { lasts_until(pressures[done], date) }
+    }
+
+    invariant every done in 0..id {
+      every input in outlook.files[done].inputs { outlasts_input(outlook, found, done, input) }
+    }
+
     finding = repeat(outlook, id, pressures)
     has_begun = outlook.second[id].is_rebuilt()
     found.already.push(if has_begun { finding } else { none })
@@ -100,3 +128,34 @@ fn pressure(outlook: Forecast, id: Id, repeating: Finding?, pressures: [Finding?
     :fresh | :unavailable => none
   }
 }
+
+// An output that can be made is said to repeat for as long as an input keeps it out of date: until
+// a source's future date, or for as long as another output repeats. Links are left out.
+spec fn outlasts_input(outlook: Forecast, found: Repeats, id: Id, input: Id) -> Bool {
+  if not input < id < min(outlook.files.size, min(outlook.first.size, outlook.dates_between.size)) {
+    return false
+  }
+
+  if outlook.files[id].role is not :output or outlook.first[id].stamp is :unavailable {
+    return true
+  }
+
+  own_date = outlook.dates_between[id] else outlook.now
+  if future_source_date(outlook, input) is some(date) {
+    return date <= own_date or lasts_until(found.about(id), date)
+  }
+
+  driver = found.about(input) else return true
+  outlook.files[input].role is not :output
+    or (driver.root.expiry is :at(end) and end <= own_date)
+    or lasts_as_long(found.about(id), driver)
+}
+
+spec fn future_source_date(outlook: Forecast, id: Id) -> Time? {
+  file = try outlook.files.get(id)
+  date = try file.status?.modified
+  is_there = outlook.first.get(id)?.stamp is some(:dated(_))
+  if file.role is :source | :placeholder and is_there and date > outlook.now { date } else { none }
+}
+
+spec fn Repeats.about(self, id: Id) -> Finding? { (try @already.get(id)) else try @later.get(id) }
