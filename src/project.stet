@@ -44,11 +44,7 @@ pub fn origin(files: [File], id: Id) -> Id {
   claim if is_ordered(files) { result == end_of_links(files, id) }
 
   var place = id
-  while files[place].role is :link(target) {
-    invariant if is_ordered(files) { end_of_links(files, place) == end_of_links(files, id) }
-
-    place = target
-  }
+  while files[place].role is :link(target) { place = target }
 
   place
 }
