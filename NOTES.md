@@ -6,7 +6,9 @@
   input that no rule mentions stops its outputs from being built, where ninja would rebuild them.
 - **Does every recipe write its output?** A dependency list doesn't say. The survey takes it that
   each does, at this machine's time. A target such as `all` has to be declared `.PHONY`, or it counts
-  as a missing output that is built once.
+  as a missing output that is built once. Nor is a recipe taken to write any other file, even with `&:`.
+- **Do make's built-in rules apply?** The survey takes it that the lists name every input, as under
+  `make -r`. So it doesn't foresee that make could produce a missing a.c from a.y.
 - **In what order does make work?** The lists don't say, and it matters only for links. The survey
   takes it that make looks at a link before it rebuilds the link's target (else it may skip the
   link's recipe), rebuilds that target after the link's other inputs, and builds an output before
@@ -35,6 +37,7 @@ Lists:
   depends on it is rebuilt forever, as is what depends on a phony target.
 - The dependency that closes a circle is named as a root, and then counts for nothing, even for
   hiding edits. Circles are entered in the order that the lists give.
+- A search for `*.d` files doesn't enter a subfolder that's a symbolic link.
 - `-C` doesn't apply to the paths of the lists themselves.
 
 Files:
@@ -57,6 +60,7 @@ Findings:
   date has passed, such an edit isn't reported at all.
 - An expiry is rounded up to a whole second, and the wait for it to its two largest units. The first
   build after it is the last to show the problem. It takes it that a build runs after each future date.
+- An output that can't be built stays that way, whatever expiry its other findings have.
 - A finding is put down to its longest-lasting root. A root's expiry is the latest of its own date and
   its findings', so a future output that has already hidden a change may never expire.
 - A chain line gives that root's cause. So a link to a future file may be rebuilt now for another input
