@@ -151,3 +151,17 @@ begin pipe-among-the-lists
 echo 'a.o: ; cc' > a.d
 mkfifo b.d
 timeout 20 "$PROGRAM" . | grep -q '^No trouble found.$'
+
+begin empty-recipe
+dated 09:00:00.5 version.o
+expect_report 1 'version.o: FORCE\nFORCE: ;' <<'END'
+Surveyed 2 files (1 output) at 12:00:00Z.
+
+ROOTS OF THE TROUBLE (1)
+  Missing inputs whose rules are empty. Restore each, or remove the list that names it.
+    FORCE (missing); never expires by itself
+
+REBUILT BY EVERY BUILD (1)
+  Because of FORCE; never expires by itself
+    version.o (09:00:00.500000000Z) depends on FORCE (missing), which never appears
+END
