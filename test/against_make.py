@@ -17,6 +17,9 @@ OFFSETS = [None, -3 * HOUR, -2 * HOUR, -2 * HOUR + SECOND // 2, -HOUR, -HOUR, HO
 # The kernel's own stamps only advance every few milliseconds, so a recipe sets an exact time.
 WRITE = "@echo $@; touch -d @$$(date +%s.%N) $@"
 
+# The ways to write a recipe that does nothing, and to leave it out.
+IDLE = ["", "", " ;", ";\t ", "\n\t", " ; @", " ; @:", "\n\t-@ true ", "\n\t# no\n\t+", " ; \\\n"]
+
 
 def make_tree(rng, folder):
     """Fills the folder with files and a Makefile, and returns the outputs."""
@@ -45,12 +48,13 @@ def make_tree(rng, folder):
         inputs += [f"here/{each}" for each in sources if rng.random() < 0.1]
         inputs += ["|"] + [each for each in names if rng.random() < 0.1]
         if role == "output":
-            rules.append(f"{name}: {' '.join(inputs)} ; {WRITE}")
+            recipe = rng.choice([f" ; {WRITE}", f"{rng.choice(IDLE)}\n\t{WRITE}\n\t@:"])
+            rules.append(f"{name}: {' '.join(inputs)}{recipe}")
             outputs.append(name)
         elif role == "phony":
             rules.append(f".PHONY: {name}\n{name}: {' '.join(inputs)}")
         elif role == "placeholder":
-            rules.append(f"{name}:")
+            rules.append(f"{name}:{rng.choice(IDLE)}")
         else:
             sources.append(name)
         names.append(name)
