@@ -26,15 +26,16 @@
 ## Other rules
 Lists:
 - They may have continued lines, comments, make's escapes, several targets, order-only inputs,
-  recipes (which aren't read) and `.PHONY`. Rules for one target add up, across lists.
+  recipes and `.PHONY`. Rules for one target add up, across lists.
 - Variables, patterns, `*`, `?`, `[`, a leading `~` or `-l`, directives, `::`, archive members (any name
   that ends with `)`) and special targets that change when make rebuilds, such as `.SECONDARY`, are
   refused with their line. So are lists with no outputs.
 - Suffix rules such as `.c.o:` are refused, and so is a `.SUFFIXES` that adds to make's own suffixes.
 - What make reads erratically is refused: a name that ends with a space, a backslash before a tab, `;`,
   `|` or `&:` or as a list's last byte, and a stray carriage return, form feed or vertical tab.
-- A target with no inputs and no recipe, as `-MP` writes, isn't an output. If it's missing, what
-  depends on it is rebuilt forever, as is what depends on a phony target.
+- A target with no inputs and no command, as `-MP` writes, isn't an output. If it's missing, what
+  depends on it is rebuilt forever, as is what depends on a phony target. A line of a recipe is a
+  command unless it's blank, a comment, `:` or `true`, and nothing more is read from it.
 - The dependency that closes a circle is named as a root, and then counts for nothing, even for
   hiding edits. Circles are entered in the order that the lists give.
 - A search for `*.d` files doesn't enter a subfolder that's a symbolic link.

@@ -25,7 +25,7 @@ pub fn Catalog.add(edit self, list: Depfile) {
     targets = @number(rule.targets)
     inputs = @number(rule.inputs)
     order_only = @number(rule.order_only)
-    is_empty = inputs.is_empty() and order_only.is_empty() and not rule.has_recipe
+    is_empty = inputs.is_empty() and order_only.is_empty() and not rule.has_command
     for target in targets {
       edit entry = @entries[target]
       entry.inputs.extend(inputs)

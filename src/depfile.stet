@@ -6,7 +6,7 @@ pub data Rule {
   targets: List<Text>,
   inputs: List<Text> = [],
   order_only: List<Text> = [],
-  has_recipe: Bool = false,
+  has_command: Bool = false,  // Its recipe has a line that could write a file.
 }
 
 pub data Depfile { rules: List<Rule> = [], phony: List<Text> = [] }
@@ -53,6 +53,7 @@ const suffixes: List<Text> = [
 
 const blank = ascii_set(" \t")
 const escapable = ascii_set(" #:")
+const recipe_padding = ascii_set(" \t@+-")
 const byte_order_mark = "\u{feff}"
 
 pub fn parse(contents: [u8]) -> Depfile {
@@ -96,7 +97,7 @@ fn logical_lines(contents: [u8]) -> List<(Int, List<u8>)> {
 
 fn add_line(edit rules: List<Rule>, line: [u8]) {
   if line.starts_with("\t") and not rules.is_empty() {
-    rules[rules.size - 1].has_recipe = true
+    if is_command(line) { rules[rules.size - 1].has_command = true }
     return
   }
 
@@ -125,7 +126,7 @@ fn parse_rule(line: [u8]) -> Rule {
   match line.get(at) {
     some(':') => fail Problem.second_colon
     some('|' | '&') => fail Problem.not_a_rule
-    some(';') => rule.has_recipe = true
+    some(';') => rule.has_command = is_command(line[at + 1..])
     else => {}
   }
 
@@ -136,6 +137,12 @@ fn parse_rule(line: [u8]) -> Rule {
   }
 
   rule
+}
+
+// Whether a line of a recipe does anything. That of `FORCE: ;` or `FORCE: ; @:` doesn't.
+fn is_command(line: [u8]) -> Bool {
+  command = line[line.skip(0, recipe_padding)..].trim_end()
+  not (command is [] | [':'] | ['#', ..] or command == "true".bytes)
 }
 
 fn check_target(target: Str) {

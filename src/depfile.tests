@@ -10,9 +10,15 @@ test "reads several targets, order-only inputs and comments" {
     == [Rule { targets: ["a", "b"], inputs: ["c", "./"], order_only: ["d"] }]
 }
 
-test "a recipe is noticed, but not read" {
+test "a recipe is noticed, whatever syntax it holds" {
   expect parse(each("a:\n\t$(CC) x=1 \\\nb: c\n", "a: ; $(CC)")).rules
-    == [Rule { targets: ["a"], has_recipe: true }]
+    == [Rule { targets: ["a"], has_command: true }]
+}
+
+test "a recipe that does nothing has no command" {
+  (recipe, has_command): (Str, Bool) =
+    each(("", false), ("@:", false), ("# x", false), (": > a", true), ("true; cc", true))
+  expect parse("a:{each(";", "\n\t")}{recipe}").rules == [Rule { targets: ["a"], has_command }]
 }
 
 test "special targets aren't files" {

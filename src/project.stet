@@ -6,7 +6,7 @@ pub type Id = Size
 
 pub type Role =
   | source       // No rule mentions it as a target.
-  | placeholder  // Its only rule is empty, as `gcc -MP` writes, so it may be missing.
+  | placeholder  // Its only rule does nothing, as `gcc -MP` writes, so it may be missing.
   | phony        // It's a name for some work, and never a file.
   | output       // Its recipe writes it.
   | link(Id)     // Its recipe makes it a symbolic link to that input, whose time it shares.
