@@ -165,3 +165,19 @@ REBUILT BY EVERY BUILD (1)
   Because of FORCE; never expires by itself
     version.o (09:00:00.500000000Z) depends on FORCE (missing), which never appears
 END
+
+# A dead clock, read in a time zone east of Greenwich, gives such a date.
+begin before-1970
+touch -d 1969-12-31T23:00:00Z a.c
+dated 09:00:00.5 a.o
+expect_report 1 'a.o: a.c' <<'END'
+Surveyed 2 files (1 output) at 12:00:00Z.
+
+ROOTS OF THE TROUBLE (1)
+  Inputs dated in the future. Touch each.
+    a.c (1969-12-31T23:00:00Z, which make reads as 2514-05-30T01:53:03.999999999Z); expires 2514-05-30T01:53:04Z, in 180571d 14h
+
+REBUILT BY EVERY BUILD (1)
+  Because of a.c; expires 2514-05-30T01:53:04Z, in 180571d 14h
+    a.o (09:00:00.500000000Z) depends on a.c (1969-12-31T23:00:00Z, which make reads as 2514-05-30T01:53:03.999999999Z), which is dated in the future
+END
