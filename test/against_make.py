@@ -14,6 +14,9 @@ HOUR = 3600 * SECOND
 START = time.time_ns() // SECOND * SECOND
 OFFSETS = [None, -3 * HOUR, -2 * HOUR, -2 * HOUR + SECOND // 2, -HOUR, -HOUR, HOUR, 2 * HOUR]
 
+# Each side of 1970, 2038 and 2262, where a count of seconds or nanoseconds changes sign.
+FAR_DATES = [-HOUR, -1, 0, 1, 2**31 * SECOND - 1, 2**31 * SECOND, 2**63 - 1, 2**63]
+
 # The kernel's own stamps only advance every few milliseconds, so a recipe sets an exact time.
 WRITE = "@echo $@; touch -d @$$(date +%s.%N) $@"
 
@@ -42,7 +45,8 @@ def make_tree(rng, folder):
         offset = rng.choice(OFFSETS)
         if offset is not None:
             (folder / name).touch()
-            os.utime(folder / name, ns=(START, START + offset))
+            date = rng.choice(FAR_DATES) if rng.random() < 0.1 else START + offset
+            os.utime(folder / name, ns=(START, date))
 
         inputs = [each for each in names if rng.random() < 0.3]
         inputs += [f"here/{each}" for each in sources if rng.random() < 0.1]
@@ -74,7 +78,7 @@ def listed_under(report, heading):
 
 def check_times(report, folder):
     """Each time that the report puts beside a name has to be that file's."""
-    for name, whole, nanos in re.findall(r"(f\d+) \(([-\dT:]+)\.?(\d*)Z\)", report):
+    for name, whole, nanos in re.findall(r"(f\d+) \(([-\dT:]+)\.?(\d*)Z[,)]", report):
         seconds = int(datetime.datetime.fromisoformat(whole + "+00:00").timestamp())
         assert (folder / name).stat().st_mtime_ns == seconds * SECOND + int(nanos or 0), report
 
