@@ -50,6 +50,8 @@ Files:
 
 Findings:
 - A time is in the future if it's later than now by any amount. Times are shown in UTC.
+- Make reads a time before 1970, or after 2514-05-30, as that day in 2514. So does the survey, which
+  shows both.
 - A time with no fraction counts as rounded down. Coarser steps, such as FAT's two seconds, aren't
   told apart.
 - An output that's left alone ties with an input that has the same time, or a rounded time in the same

@@ -44,16 +44,22 @@ pub fn examine(folder: Path, names: [Text]) -> List<Sighting> {
 
     // Only a look that follows links insists that a name with a final slash is a folder.
     metadata = if is_link or name.ends_with("/") { look_up(path, follow: true) } else { own }
-    status = metadata.map(found => Status {
-      modified: times.from_file_time(found.modified),
-      changed: times.from_file_time(found.changed),
-      identity: (found.device, found.inode),
-    })
-
+    status = metadata.map(status_of)
     sightings.push(Sighting { status, place: links.resolve(path) else path, is_link })
   }
 
   sightings
+}
+
+fn status_of(found: unix.Metadata) -> Status {
+  stored = times.from_file_time(found.modified)
+  modified = times.as_make_reads(stored)
+  Status {
+    modified,
+    changed: times.from_file_time(found.changed),
+    identity: (found.device, found.inode),
+    misread: if stored != modified { some(stored) } else { none },
+  }
 }
 
 // A list may name any file on the machine, such as a system header.

@@ -17,6 +17,16 @@ test "a link has its target's time, to the nanosecond" {
   expect found.place == "/here/src/a.h" and found.is_link == (name == "b.h")
 }
 
+test "a time that make can't hold is read as make reads it" {
+  Fs.files["a.c"] = []
+  seconds = each(-1, 17_179_869_184)
+  stored = FileTime.from_seconds(seconds, 0)
+  file_details.set_times("a.c", stored, stored)
+  status = sighting("a.c").status else panic("it's there")
+  expect times.show(status.modified) == "2514-05-30T01:53:03.999999999Z"
+  expect status.misread == times.from_parts(seconds, 0)
+}
+
 test "a dangling link is missing, but still leads somewhere" {
   file_details.make_symlink("out/config.h", "config.h")
   expect sighting("config.h")

@@ -12,9 +12,10 @@ pub type Role =
   | link(Id)     // Its recipe makes it a symbolic link to that input, whose time it shares.
 
 pub data Status {
-  modified: Time,
-  changed: Time,         // The kernel sets this at each write, and no program can choose it.
-  identity: (Int, Int),  // the device and the inode
+  modified: Time,         // as make reads it
+  changed: Time,          // The kernel sets this at each write, and no program can choose it.
+  identity: (Int, Int),   // the device and the inode
+  misread: Time? = none,  // the time on the disk, if make reads it as another
 }
 
 pub data File {

@@ -159,5 +159,6 @@ fn Report.described(self, id: Id) -> Text {
   if file.role is :phony { return "{@name(id)} (phony)" }
 
   state = if file.modified() is some(date) { times.show(date) } else { "missing" }
-  "{@followed(id)} ({state})"
+  stored = file.status?.misread else return "{@followed(id)} ({state})"
+  "{@followed(id)} ({times.show(stored)}, which make reads as {state})"
 }

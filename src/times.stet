@@ -11,12 +11,20 @@ pub const second: Time = 1_000_000_000
 const first_calendar_second = -62_167_219_200
 const last_calendar_second = 253_402_300_799
 
+// Make keeps 34 bits of seconds, which run from 1970 to 2514.
+const last_time_in_make: Time = 17_179_869_184 * second - 1
+
 const units: [(Int, Str); 4] = [(86_400, "d"), (3600, "h"), (60, "m"), (1, "s")]
 
 pub fn from_parts(seconds: Int, nanos: Int) -> Time { i128(seconds) * second + nanos }
 
 pub fn from_file_time(stored: system.FileTime) -> Time {
   from_parts(stored.seconds, stored.subsecond_nanos)
+}
+
+// Make takes any time that it can't hold, even one before 1970, for the last that it can.
+pub fn as_make_reads(stored: Time) -> Time {
+  if 0 <= stored <= last_time_in_make { stored } else { last_time_in_make }
 }
 
 fn fraction(at: Time) -> Time { (at % second + second) % second }
