@@ -181,3 +181,44 @@ REBUILT BY EVERY BUILD (1)
   Because of a.c; expires 2514-05-30T01:53:04Z, in 180571d 14h
     a.o (09:00:00.500000000Z) depends on a.c (1969-12-31T23:00:00Z, which make reads as 2514-05-30T01:53:03.999999999Z), which is dated in the future
 END
+
+begin output-with-two-names
+mkdir out
+dated 09:00:00.5 a.c
+dated 10:00:00.5 out/a.o
+dated 10:00:01.5 fw.elf
+dated 15:00:00.5 a.h
+expect_report 1 'fw.elf: out/a.o\nout/a.o: a.c\nout//a.o: a.h' <<'END'
+Surveyed 4 files (2 outputs) at 12:00:00Z.
+
+ROOTS OF THE TROUBLE (1)
+  Inputs dated in the future. Touch each.
+    a.h (15:00:00.500000000Z); expires 15:00:01Z, in 3h 1m
+
+REBUILT BY EVERY BUILD (2)
+  Because of a.h; expires 15:00:01Z, in 3h 1m
+    out/a.o (10:00:00.500000000Z) depends on a.h (15:00:00.500000000Z), which is dated in the future
+    fw.elf (10:00:01.500000000Z) depends on out/a.o, which keeps being rebuilt
+END
+
+begin link-with-two-names
+mkdir src store
+ln -s store/gen.h gen.h
+dated 09:00:00.5 gen.in a.o
+dated 15:00:00.5 store/gen.h
+expect_report 1 'gen.h: gen.in\na.o: src/../gen.h' <<'END'
+Surveyed 3 files (2 outputs) at 12:00:00Z.
+
+ROOTS OF THE TROUBLE (1)
+  Outputs dated in the future. Remove each: touching one would keep any edit hidden.
+    gen.h -> store/gen.h (15:00:00.500000000Z); expires 15:00:01Z, in 3h 1m, unless it has hidden an edit by then
+
+REBUILT BY EVERY BUILD (1)
+  Because of gen.h; expires 15:00:01Z, in 3h 1m
+    a.o (09:00:00.500000000Z) depends on gen.h -> store/gen.h (15:00:00.500000000Z), which is dated in the future
+
+ABLE TO HIDE EDITS (2)
+  Because of gen.h; expires 15:00:01Z, in 3h 1m
+    gen.h -> store/gen.h (15:00:00.500000000Z) is dated in the future
+    a.o (09:00:00.500000000Z) is made from gen.h
+END
