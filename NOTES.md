@@ -44,7 +44,9 @@ Lists:
 Files:
 - Links are followed. A dangling link, a loop of links or a name that's too long counts as missing.
   Any other failure to examine a file, such as a lack of permission, ends the survey.
-- Inputs that lead to one place are one file, shown by its name as an output or else by its first name.
+- Names that lead to one place are one file, whose rules add up. It's shown by its first name as an
+  output, or else by its first name. But an output that's a link stays apart from its target, and an
+  input stands for the last output that it leads through or to.
 - An output that's a symbolic link to one of its inputs keeps that input's time when it's remade.
 - The kernel may update the access times of the lists, folders and links that are read.
 

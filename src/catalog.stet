@@ -56,7 +56,8 @@ pub fn Catalog.project(self, sightings: [Sighting]) -> Project {
   require sightings.size == @entries.size
 
   chosen = @chosen_names(sightings)
-  needs = Graph.of(@entries, (edges, entry) => {
+  entries = @joined(chosen)
+  needs = Graph.of(entries, (edges, entry) => {
     for input in entry.inputs + entry.order_only { edges.add(chosen[input]) }
   })
 
@@ -68,10 +69,10 @@ pub fn Catalog.project(self, sightings: [Sighting]) -> Project {
   var made = Project { files: [] }
   for position, entry in @entries { made.ids[entry.name] = ids[position] }
   for position in order {
-    entry = @entries[position]
+    entry = entries[position]
     sighting = sightings[position]
-    inputs = connect(position, entry.inputs, ids, edit made.circular)
-    order_only = connect(position, entry.order_only, ids, edit made.circular)
+    inputs = connect(ids[position], entry.inputs, ids, edit made.circular)
+    order_only = connect(ids[position], entry.order_only, ids, edit made.circular)
     leads_to = if sighting.is_link { some(sighting.place) } else { none }
     var file = File {
       name: entry.name,
@@ -94,15 +95,29 @@ pub fn Catalog.project(self, sightings: [Sighting]) -> Project {
   made
 }
 
-// Turns the inputs of the file at `position` in the catalog into ids. It leaves out
-// repeats, and sets aside those that would close a circle.
-fn connect(position: Size, inputs: [Size], ids: [Id], edit circular: List<Circular>) -> List<Id> {
-  file = ids[position]
+// Moves the inputs of each name to the one that's chosen for its file. It leaves out an input
+// that's another name for that same file.
+fn Catalog.joined(self, chosen: [Int]) -> List<Entry> {
+  var joined = @entries.map(entry => Entry { name: entry.name, role: entry.role })
+  for position, entry in @entries {
+    file = chosen[position]
+    edit whole = joined[file]
+    whole.inputs.append(entry.inputs.filter(input => input == position or chosen[input] != file))
+    whole.order_only.append(
+      entry.order_only.filter(input => input == position or chosen[input] != file)
+    )
+  }
+
+  joined
+}
+
+// Turns a file's inputs from positions in the catalog into ids. It leaves out repeats, and sets
+// aside those that would close a circle.
+fn connect(file: Id, inputs: [Size], ids: [Id], edit circular: List<Circular>) -> List<Id> {
   var kept = List<Id>(), seen = Set<Id>()
   for input in inputs {
     id = ids[input]
-    is_other_name_for_file = id == file and input != position
-    if is_other_name_for_file or seen.has(id) { continue }
+    if seen.has(id) { continue }
 
     seen.add(id)
     if id < file { kept.push(id) } else { circular.push(Circular { file, input: id }) }
@@ -113,12 +128,12 @@ fn connect(position: Size, inputs: [Size], ids: [Id], edit circular: List<Circul
 
 // For each name, returns the position of the name that stands for its file. Through links and `..`
 // a file can have many names. Joining them makes it one root, and carries its trouble to the users
-// of each. Outputs and phony targets always stand for themselves, since each has its own recipe.
+// of each. An output that's a link stays apart from its target, since it has a recipe of its own.
 fn Catalog.chosen_names(self, sightings: [Sighting]) -> List<Int> {
   var outputs = Map<(Text, Bool), Int>()
   for position, sighting in sightings {
-    if @entries[position].role is :output and not sighting.is_link {
-      _ = outputs.get_or_insert((sighting.place, sighting.status is none), position)
+    if @entries[position].role is :output {
+      _ = outputs.get_or_insert((sighting.own_place(), sighting.status is none), position)
     }
   }
 
@@ -129,14 +144,13 @@ fn Catalog.chosen_names(self, sightings: [Sighting]) -> List<Int> {
 
     // A missing file's empty rule only excuses the name that it's written for.
     role_if_missing = if is_missing { some(role) } else { none }
-    if role is :source | :placeholder {
-      chosen.push(
-        outputs.get((sighting.place, is_missing))
-          else sources.get_or_insert((sighting.place, role_if_missing), position)
-      )
-    } else {
-      chosen.push(position)
-    }
+    chosen.push(match role {
+      :phony => position
+      :output | :link(_) => outputs[(sighting.own_place(), is_missing)]
+      :source | :placeholder => outputs.get((sighting.place, is_missing))
+        else sighting.by_way_of.filter_map(link => outputs.get((link, is_missing))).last()
+        else sources.get_or_insert((sighting.place, role_if_missing), position)
+    })
   }
 
   chosen

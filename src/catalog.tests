@@ -11,6 +11,7 @@ fn project_of(lists: [Str], links: [(Text, Text)] = [], exists: Bool = true) -> 
     status,
     place: targets.get(name) else name,
     is_link: targets.has(name),
+    by_way_of: if targets.has(name) { [name] } else { [] },
   }))
 }
 

@@ -14,7 +14,11 @@ pub data Sighting {
   status: Status?,  // none if the name leads to no file
   place: Text,      // the absolute path that it leads to, even if nothing is there
   is_link: Bool = false,
+  by_way_of: List<Text> = [],  // the links that lead there in turn, apart from those to its folders
 }
+
+// The absolute path of what the name itself stands for, which may be a link.
+pub fn Sighting.own_place(self) -> Str { @by_way_of.first() else @place }
 
 // Passes on the list at `path`, or each *.d file below it if it's a folder.
 pub fn each_list<E>(path: Path, handle: fn(Str, [u8]) fails E) {
@@ -45,7 +49,8 @@ pub fn examine(folder: Path, names: [Text]) -> List<Sighting> {
     // Only a look that follows links insists that a name with a final slash is a folder.
     metadata = if is_link or name.ends_with("/") { look_up(path, follow: true) } else { own }
     status = metadata.map(status_of)
-    sightings.push(Sighting { status, place: links.resolve(path) else path, is_link })
+    (place, by_way_of) = links.resolve(path) else (path, [])
+    sightings.push(Sighting { status, place, is_link, by_way_of })
   }
 
   sightings
@@ -86,16 +91,17 @@ fn Links.target_of(edit self, path: Str) -> Text? {
   target
 }
 
-// Follows the links in an absolute path, or returns none if they loop. Unlike realpath, this works
-// for a link to an output that hasn't been built yet.
-fn Links.resolve(edit self, path: Str) -> Text? {
-  var place = "", pending = reversed_parts(path), followed = 0
+// Follows the links in an absolute path, and returns a Sighting's `place` and `by_way_of`, or none
+// if they loop. Unlike realpath, this works for a link to an output that hasn't been built yet.
+fn Links.resolve(edit self, path: Str) -> (Text, List<Text>)? {
+  var place = "", by_way_of = List<Text>(), pending = reversed_parts(path), followed = 0
   while pending.pop() is some(part) {
     if part == ".." {
       place.truncate(place.find_last('/') else 0)
     } else if @target_of("{place}/{part}") is some(target) {
       followed += 1
       if followed > max_links { return none }
+      if pending.is_empty() { by_way_of.push("{place}/{part}") }
       if target.starts_with("/") { place.clear() }
       pending.append(reversed_parts(target))
     } else {
@@ -103,7 +109,7 @@ fn Links.resolve(edit self, path: Str) -> Text? {
     }
   }
 
-  if place.is_empty() { "/" } else { place }
+  (if place.is_empty() { "/" } else { place }, by_way_of)
 }
 
 fn reversed_parts(path: Str) -> List<Text> {

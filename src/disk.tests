@@ -29,8 +29,12 @@ test "a time that make can't hold is read as make reads it" {
 
 test "a dangling link is missing, but still leads somewhere" {
   file_details.make_symlink("out/config.h", "config.h")
-  expect sighting("config.h")
-    == Sighting { status: none, place: "/here/out/config.h", is_link: true }
+  expect sighting("config.h") == Sighting {
+    status: none,
+    place: "/here/out/config.h",
+    is_link: true,
+    by_way_of: ["/here/config.h"],
+  }
 }
 
 test "a loop of links is missing" {
