@@ -222,3 +222,24 @@ ABLE TO HIDE EDITS (2)
     gen.h -> store/gen.h (15:00:00.500000000Z) is dated in the future
     a.o (09:00:00.500000000Z) is made from gen.h
 END
+
+begin link-to-order-only-input
+ln -s rev2.h board.h
+dated 15:00:00.5 rev2.h
+dated 09:00:00.5 a.o
+expect_report 1 'a.o: board.h\nboard.h: | rev2.h' <<'END'
+Surveyed 3 files (2 outputs) at 12:00:00Z.
+
+ROOTS OF THE TROUBLE (1)
+  Inputs dated in the future. Touch each.
+    rev2.h (15:00:00.500000000Z); expires 15:00:01Z, in 3h 1m
+
+REBUILT BY EVERY BUILD (1)
+  Because of rev2.h; expires 15:00:01Z, in 3h 1m
+    a.o (09:00:00.500000000Z) depends on board.h -> rev2.h (15:00:00.500000000Z), which is dated in the future
+
+ABLE TO HIDE EDITS (2)
+  Because of rev2.h; expires 15:00:01Z, in 3h 1m
+    board.h -> rev2.h (15:00:00.500000000Z) is dated in the future
+    a.o (09:00:00.500000000Z) is made from board.h
+END
