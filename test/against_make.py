@@ -1,5 +1,5 @@
 #!/usr/bin/env python3
-"""Surveys random trees of real files, and then lets GNU make build each of them twice."""
+"""Surveys random trees of real files, and then lets GNU make build each of them."""
 import datetime
 import os
 import random
@@ -24,8 +24,9 @@ WRITE = "@echo $@; touch -d @$$(date +%s.%N) $@"
 IDLE = ["", "", " ;", ";\t ", "\n\t", " ; @", " ; @:", "\n\t-@ true ", "\n\t# no\n\t+", " ; \\\n"]
 
 
-def make_tree(rng, folder):
+def make_tree(rng, folder, before_target=""):
     """Fills the folder with files and a Makefile, and returns the outputs."""
+    folder.mkdir()
     (folder / "here").symlink_to(".")
     names, sources, outputs, rules = [], [], [], []
     for number in range(rng.randint(3, 10)):
@@ -36,7 +37,8 @@ def make_tree(rng, folder):
             # files use only the link, and the goals are given last first.
             target = names.pop()
             (folder / name).symlink_to(target)
-            inputs = [target] + rng.sample(sources, min(1, len(sources)))
+            inputs = rng.sample(sources, min(rng.randint(0, 1), len(sources)))
+            inputs += [before_target, target]
             rules.append(f"{name}: {' '.join(inputs)} ; @echo $@; ln -sf {target} $@")
             outputs.append(name)
             names.append(name)
@@ -83,27 +85,50 @@ def check_times(report, folder):
         assert (folder / name).stat().st_mtime_ns == seconds * SECOND + int(nanos or 0), report
 
 
+def survey(folder):
+    """Returns the report, what it has rebuilt once, and what it has rebuilt by every build."""
+    result = run([os.environ["PROGRAM"], "Makefile"], folder)
+    assert result.returncode in (0, 1), result
+    report = result.stdout
+    check_times(report, folder)
+    once = listed_under(report, "REBUILT ONCE")
+    return report, once, listed_under(report, "REBUILT BY EVERY BUILD (")
+
+
+def build(folder, outputs):
+    return set(run(["make", "-krs", *reversed(outputs)], folder).stdout.split())
+
+
 def check(seed):
     folder = Path(f"tree{seed}")
-    folder.mkdir()
     outputs = make_tree(random.Random(seed), folder)
     if not outputs:
         return
 
-    survey = run([os.environ["PROGRAM"], "Makefile"], folder)
-    assert survey.returncode in (0, 1), survey
-    check_times(survey.stdout, folder)
-    once = listed_under(survey.stdout, "REBUILT ONCE")
-    repeating = listed_under(survey.stdout, "REBUILT BY EVERY BUILD (")
-
-    build = ["make", "-krs", *reversed(outputs)]
-    first, second = (set(run(build, folder).stdout.split()) for _ in range(2))
-    context = f"seed {seed}: make built {first} and then {second}, but:\n{survey.stdout}"
+    report, once, repeating = survey(folder)
+    first, second = (build(folder, outputs) for _ in range(2))
+    context = f"seed {seed}: make built {first} and then {second}, but:\n{report}"
     assert first - repeating == once and second == repeating, context
+
+
+def check_order_only_links(seed):
+    """Make needn't remake such a link, and then sees its new time a build late."""
+    folder = Path(f"order-only{seed}")
+    outputs = make_tree(random.Random(seed), folder, before_target="|")
+    links = {name for name in outputs if (folder / name).is_symlink()}
+    if not links:
+        return
+
+    report, once, repeating = survey(folder)
+    builds = [build(folder, outputs) for _ in range(len(links) + 2)]
+    context = f"seed {seed}: make built {builds}, but:\n{report}"
+    assert set().union(*builds) | links == once | repeating | links, context
+    assert repeating - links <= builds[-1] <= repeating, context
 
 
 if shutil.which("make"):
     for seed in range(400):
         check(seed)
+        check_order_only_links(seed)
 else:
     Path(os.environ["SKIP_FILE"]).write_text("GNU make isn't installed")
