@@ -48,6 +48,8 @@ Files:
   output, or else by its first name. But an output that's a link stays apart from its target, and an
   input stands for the last output that it leads through or to.
 - An output that's a symbolic link to one of its inputs keeps that input's time when it's remade.
+  That input counts as an ordinary one even if it's order-only. Make then leaves the link's own recipe
+  alone when the input is rebuilt, and may rebuild the link's users a build late, or by every other build.
 - The kernel may update the access times of the lists, folders and links that are read.
 
 Findings:

@@ -83,9 +83,12 @@ pub fn Catalog.project(self, sightings: [Sighting]) -> Project {
       leads_to,
     }
 
-    target = file.inputs.first_where(input => sightings[order[input]].place == file.leads_to)
+    target = (file.inputs + file.order_only).first_where(
+      input => sightings[order[input]].place == file.leads_to
+    )
     if file.role is :output and target is some(input) and made.files[input].role is not :phony {
       file.role = :link(input)
+      file.inputs.push_unique(input)  // Even an order-only target's time shows through the link.
       file.status = made.files[input].status  // They're one file, even if it changed between looks.
     }
 

@@ -112,7 +112,7 @@ def check(seed):
 
 
 def check_order_only_links(seed):
-    """Make needn't remake such a link, and then sees its new time a build late."""
+    """Make needn't remake such a link, and then sees its new time a build late, or every other build."""
     folder = Path(f"order-only{seed}")
     outputs = make_tree(random.Random(seed), folder, before_target="|")
     links = {name for name in outputs if (folder / name).is_symlink()}
@@ -120,10 +120,10 @@ def check_order_only_links(seed):
         return
 
     report, once, repeating = survey(folder)
-    builds = [build(folder, outputs) for _ in range(len(links) + 2)]
+    builds = [build(folder, outputs) for _ in range(len(links) + 3)]
     context = f"seed {seed}: make built {builds}, but:\n{report}"
     assert set().union(*builds) | links == once | repeating | links, context
-    assert repeating - links <= builds[-1] <= repeating, context
+    assert repeating - links <= builds[-2] | builds[-1] <= repeating, context
 
 
 if shutil.which("make"):
