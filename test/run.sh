@@ -243,3 +243,23 @@ ABLE TO HIDE EDITS (2)
     board.h -> rev2.h (15:00:00.500000000Z) is dated in the future
     a.o (09:00:00.500000000Z) is made from board.h
 END
+
+begin made-from-a-future-output-in-a-circle
+dated 15:00:00.5 fw.elf
+dated 09:00:00.5 symbols.c
+dated 09:00:01.5 symbols.txt
+expect_report 1 'fw.elf: symbols.c\nsymbols.c: fw.elf\nsymbols.txt: symbols.c' <<'END'
+Surveyed 3 files (3 outputs) at 12:00:00Z.
+
+ROOTS OF THE TROUBLE (2)
+  Outputs dated in the future. Remove each: touching one would keep any edit hidden.
+    fw.elf (15:00:00.500000000Z); expires 15:00:01Z, in 3h 1m, unless it has hidden an edit by then
+  Circular dependencies. Make ignores one in each circle, and so does this report.
+    symbols.c (09:00:00.500000000Z) depends on fw.elf; never expires by itself
+
+ABLE TO HIDE EDITS (3)
+  Because of fw.elf; expires 15:00:01Z, in 3h 1m
+    symbols.c (09:00:00.500000000Z) is made from fw.elf
+    fw.elf (15:00:00.500000000Z) is dated in the future
+    symbols.txt (09:00:01.500000000Z) is made from symbols.c
+END
