@@ -36,8 +36,8 @@ Lists:
 - A target with no inputs and no command, as `-MP` writes, isn't an output. If it's missing, what
   depends on it is rebuilt forever, as is what depends on a phony target. A line of a recipe is a
   command unless it's blank, a comment, `:` or `true`, and nothing more is read from it.
-- The dependency that closes a circle is named as a root, and then counts for nothing, even for
-  hiding edits. Circles are entered in the order that the lists give.
+- The dependency that closes a circle is named as a root, and then counts only for what's able to
+  hide edits. Circles are entered in the order that the lists give.
 - A search for `*.d` files doesn't enter a subfolder that's a symbolic link.
 - `-C` doesn't apply to the paths of the lists themselves.
 

@@ -71,8 +71,14 @@ pub fn Catalog.project(self, sightings: [Sighting]) -> Project {
   for position in order {
     entry = entries[position]
     sighting = sightings[position]
-    inputs = connect(ids[position], entry.inputs, ids, edit made.circular)
-    order_only = connect(ids[position], entry.order_only, ids, edit made.circular)
+    id = ids[position]
+    (inputs, closing) = connect(id, entry.inputs, ids)
+    (order_only, closing_order_only) = connect(id, entry.order_only, ids)
+    for input in closing { made.circular.push(Circular { file: id, input }) }
+    for input in closing_order_only {
+      made.circular.push(Circular { file: id, input, is_order_only: true })
+    }
+
     leads_to = if sighting.is_link { some(sighting.place) } else { none }
     var file = File {
       name: entry.name,
@@ -114,19 +120,19 @@ fn Catalog.joined(self, chosen: [Int]) -> List<Entry> {
   joined
 }
 
-// Turns a file's inputs from positions in the catalog into ids. It leaves out repeats, and sets
-// aside those that would close a circle.
-fn connect(file: Id, inputs: [Size], ids: [Id], edit circular: List<Circular>) -> List<Id> {
-  var kept = List<Id>(), seen = Set<Id>()
+// Turns a file's inputs from positions in the catalog into ids. It leaves out repeats, and returns
+// those that would close a circle apart from the rest.
+fn connect(file: Id, inputs: [Size], ids: [Id]) -> (List<Id>, List<Id>) {
+  var kept = List<Id>(), closing = List<Id>(), seen = Set<Id>()
   for input in inputs {
     id = ids[input]
     if seen.has(id) { continue }
 
     seen.add(id)
-    if id < file { kept.push(id) } else { circular.push(Circular { file, input: id }) }
+    if id < file { kept.push(id) } else { closing.push(id) }
   }
 
-  kept
+  (kept, closing)
 }
 
 // For each name, returns the position of the name that stands for its file. Through links and `..`

@@ -1,7 +1,7 @@
 // Finds the outputs that can hide an edit: those dated in the future, and what's made from them.
 import ./findings { Finding, inherited, lasts_as_long, lasts_until, longer }
 import ./forecast { Forecast }
-import ./project { File, Id, is_ordered }
+import ./project { Circular, File, Id, is_ordered }
 import ./times { Time }
 
 pub fn able_to_hide(outlook: Forecast) -> List<Finding?> {
@@ -24,6 +24,42 @@ pub fn able_to_hide(outlook: Forecast) -> List<Finding?> {
     own_root = if file.is_output() { outlook.future_root(id) } else { none }
     own = own_root.map(root => Finding { file: id, reason: :dated_ahead, root })
     found.push(longer(own, inherited(found, id, file.inputs)))
+  }
+
+  found
+}
+
+// Passes the findings on along the dependencies that close circles too. Make ignores those, but a
+// recipe still reads its input.
+pub fn around_circles(files: [File], circular: [Circular], warned: [Finding?]) -> List<Finding?> {
+  claim result.size == warned.size
+  claim every id in 0..warned.size {
+    lasts_as_long(result[id], warned[id]) and (result[id] == warned[id] or result[id]?.file == id)
+  }
+
+  var found = copy warned
+  if circular.is_empty() { return found }
+
+  var users = List.filled(files.size, List<Id>())
+  for id, file in files {
+    for input in file.inputs { users[input].push(id) }
+  }
+
+  for edge in circular {
+    if not edge.is_order_only { users[edge.input].push(edge.file) }
+  }
+
+  // The longest-lasting are passed on first, so that no file's finding changes twice.
+  var pending = warned.filter_map(finding => finding)
+  pending.sort_with((one, other) => other.root.expiry.outlasts(one.root.expiry))
+  while pending.pop() is some(upstream) {
+    for user in users[upstream.file] {
+      passed_on = Finding { file: user, reason: :made_from(upstream.file), root: upstream.root }
+      if longer(found[user], passed_on) != found[user] {
+        found[user] = passed_on
+        pending.push(passed_on)
+      }
+    }
   }
 
   found

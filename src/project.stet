@@ -61,8 +61,8 @@ pub spec fn end_of_links(files: [File], id: Id) -> Id {
   }
 }
 
-// A dependency that closes a circle. Make drops it, and so does the survey.
-pub data Circular { file: Id, input: Id }
+// A dependency that closes a circle. Make drops it, so it causes no rebuild.
+pub data Circular { file: Id, input: Id, is_order_only: Bool = false }
 
 pub data Project {
   files: List<File>,

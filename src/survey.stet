@@ -43,12 +43,13 @@ pub fn Survey.new(surveyed: Project, now: Time) -> Survey {
   outlook = Forecast(files, now)
   repeats = endless.repeats(outlook)
   needless = next_build.needless(outlook)
+  able_to_hide = hiding.around_circles(files, surveyed.circular, hiding.able_to_hide(outlook))
   sections: List<Section> = [
     section(:repeating, files, repeats.already),
     section(:repeating_later, files, repeats.later),
     section(:stale, files, stale.left_behind(outlook, repeats.is_due)),
     section(:tied, files, stale.tied(outlook, repeats.is_due)),
-    section(:hiding, files, hiding.able_to_hide(outlook)),
+    section(:hiding, files, able_to_hide),
     section(:blocked, files, next_build.blocked(outlook)),
     section(:needless, files, needless),
   ]
@@ -72,15 +73,23 @@ fn section(effect: Effect, files: [File], found: [Finding?]) -> Section {
     }
   }
 
-  var kept = List<Finding>(), is_cited = List.filled(files.size, false)
-  for id in reverse 0..files.size {
-    finding = found[id] else continue
-    if files[id].role is :phony and not is_cited[id] { continue }
-    if finding.reason.input() is some(input) { is_cited[input] = true }
-    kept.push(finding)
+  var is_cited = List.filled(files.size, false)
+  for id, file in files {
+    if file.role is :phony { continue }
+
+    var at = id
+    while found[at]?.reason.input() is some(input) and not is_cited[input] {
+      is_cited[input] = true
+      at = input
+    }
   }
 
-  kept.reverse()
+  var kept = List<Finding>()
+  for id, file in files {
+    finding = found[id] else continue
+    if file.role is not :phony or is_cited[id] { kept.push(finding) }
+  }
+
   Section { effect, findings: kept }
 }
 
