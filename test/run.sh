@@ -263,3 +263,16 @@ ABLE TO HIDE EDITS (3)
     fw.elf (15:00:00.500000000Z) is dated in the future
     symbols.txt (09:00:01.500000000Z) is made from symbols.c
 END
+
+# Make sees no circle here, and rebuilds both files forever.
+begin circle-through-another-name
+mkdir src
+dated 09:00:00.5 tool
+dated 09:00:01.5 gen.h
+expect_report 1 'gen.h: tool\ntool: src/../gen.h' <<'END'
+Surveyed 2 files (2 outputs) at 12:00:00Z.
+
+ROOTS OF THE TROUBLE (1)
+  Circular dependencies. Break each: a circle may rebuild forever, which this report doesn't trace.
+    tool (09:00:00.500000000Z) depends on gen.h; never expires by itself
+END
