@@ -29,7 +29,7 @@ pub fn able_to_hide(outlook: Forecast) -> List<Finding?> {
   found
 }
 
-// Passes the findings on along the dependencies that close circles too. Make ignores those, but a
+// Passes the findings on along the dependencies that close circles too. Even if make drops one, its
 // recipe still reads its input.
 pub fn around_circles(files: [File], circular: [Circular], warned: [Finding?]) -> List<Finding?> {
   claim result.size == warned.size

@@ -61,7 +61,8 @@ pub spec fn end_of_links(files: [File], id: Id) -> Id {
   }
 }
 
-// A dependency that closes a circle. Make drops it, so it causes no rebuild.
+// A dependency that closes a circle. Make drops it if it sees the circle, and no rebuild is put
+// down to it.
 pub data Circular { file: Id, input: Id, is_order_only: Bool = false }
 
 pub data Project {

@@ -19,7 +19,7 @@ table fault_heading(fault: Fault) -> Str {
   :missing_input  => "Missing inputs that no rule makes. Restore each, or remove the list that names it."
   :tied_input     => "Inputs that may have changed just after an output was made. Rebuild those outputs."
   :rounded_output => "Outputs rounded to whole seconds, which may be all that makes them look old."
-  :circular(_)    => "Circular dependencies. Make ignores one in each circle, and so does this report."
+  :circular(_)    => "Circular dependencies. Break each: a circle may rebuild forever, which this report doesn't trace."
 }
 
 table effect_heading(effect: Effect) -> Str {

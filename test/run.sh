@@ -32,7 +32,7 @@ Surveyed 2 files (1 output) at 12:00:00Z.
 ROOTS OF THE TROUBLE (2)
   Missing inputs that no rule makes. Restore each, or remove the list that names it.
     a.h -> gone.h (missing); never expires by itself
-  Circular dependencies. Make ignores one in each circle, and so does this report.
+  Circular dependencies. Break each: a circle may rebuild forever, which this report doesn't trace.
     a.o (09:00:00Z) depends on a.o; never expires by itself
 
 CAN'T BE BUILT (1)
@@ -254,7 +254,7 @@ Surveyed 3 files (3 outputs) at 12:00:00Z.
 ROOTS OF THE TROUBLE (2)
   Outputs dated in the future. Remove each: touching one would keep any edit hidden.
     fw.elf (15:00:00.500000000Z); expires 15:00:01Z, in 3h 1m, unless it has hidden an edit by then
-  Circular dependencies. Make ignores one in each circle, and so does this report.
+  Circular dependencies. Break each: a circle may rebuild forever, which this report doesn't trace.
     symbols.c (09:00:00.500000000Z) depends on fw.elf; never expires by itself
 
 ABLE TO HIDE EDITS (3)
