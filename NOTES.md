@@ -7,6 +7,24 @@
 - **Does every recipe write its output?** A dependency list doesn't say. The survey takes it that
   each does, at this machine's time. A target such as `all` has to be declared `.PHONY`, or it counts
   as a missing output that is built once. Nor is a recipe taken to write any other file, even with `&:`.
+  So these rebuild forever under make, yet get "No trouble found". Should any of them be a root?
+  - An output that depends on its own folder, which changes whenever a file is made in it.
+  - A hard link to one input that's older than another, or a symbolic link to an older file that isn't
+    among its inputs, as with `board.h: .config` and `ln -sf`.
+  - What depends on a target that has inputs, but that no recipe ever creates, as with `group: a.c ;`.
+- **Is every tie trouble?** Here each is, since times can't show which came first. But a healthy build
+  has ties too, from `cp -p` or from two quick recipes in one tick of the kernel's clock. It then exits
+  with 1, and rebuilding doesn't help. Leaving those out would miss the edits that a `touch *` hides.
+- **Is a second name for an output trouble?** Here it isn't: gen.h and src/../gen.h are one file. Make
+  takes them for two. So it may never apply the rule that's written for one of them, or may use the
+  output before it's rebuilt. And where the output exists but can't be remade, the survey says that its
+  users can't be built, though make builds them from the old file.
+- **Should a change time raise a suspicion?** Here it only counts as proof of a hidden edit. So there's
+  no finding for an input that was replaced by an older file, or for the cases under "What it can't
+  see" in README.md. Flagging those would also accuse a healthy tree after a copy or a `chmod`.
+- **Should the search for `*.d` files enter a subfolder that's a link?** It doesn't, and doesn't say so.
+  The lists there are left out unless that folder is named too. Entering one could lead into other
+  projects.
 - **Do make's built-in rules apply?** The survey takes it that the lists name every input, as under
   `make -r`. So it doesn't foresee that make could produce a missing a.c from a.y.
 - **In what order does make work?** The lists don't say, and it matters only for links. The survey
@@ -17,7 +35,7 @@
 ## Rules that must always hold
 1. Nothing of mine is built, written or touched.
 2. Every rebuild that's predicted comes with a chain of real times, or a missing file.
-3. No rebuild is overlooked, and a healthy build is never accused.
+3. No rebuild is overlooked, and a healthy build is never accused, apart from the open questions above.
 4. An output dated in the future is reported as able to hide edits, and so is everything made from it.
 5. I'm never told that a problem expires sooner than it does.
 6. Every problem is traced to a file that the report names as a root.
@@ -37,8 +55,8 @@ Lists:
   depends on it is rebuilt forever, as is what depends on a phony target. A line of a recipe is a
   command unless it's blank, a comment, `:` or `true`, and nothing more is read from it.
 - The dependency that closes a circle is named as a root, and then counts only for what's able to
-  hide edits. Circles are entered in the order that the lists give.
-- A search for `*.d` files doesn't enter a subfolder that's a symbolic link.
+  hide edits. Circles are entered in the order that the lists give. Make may drop another dependency,
+  or none if the circle goes through a second name for a file, and then it rebuilds them forever.
 - `-C` doesn't apply to the paths of the lists themselves.
 
 Files:
@@ -61,7 +79,8 @@ Findings:
 - An output that's left alone ties with an input that has the same time, or a rounded time in the same
   second. A file never ties with itself under another name.
 - An edit has been hidden if an input was modified after its output's change time (ctime), yet the
-  output is left alone. That's still found after the output's future date has passed.
+  output is left alone. That's still found after the output's future date has passed. An input's date
+  doesn't count for this if it's ahead of the clock or of its own change time.
 - Not finding one doesn't clear an output: `chmod`, a copy or a fast clock can move its change time past
   the edit. So a future output is only said to expire "unless it has hidden an edit by then". Once its
   date has passed, such an edit isn't reported at all.
@@ -73,5 +92,5 @@ Findings:
 - A chain line gives that root's cause. So a link to a future file may be rebuilt now for another input
   than the one that's named, which only "will keep being rebuilt".
 - Every future date that matters is a root, even below another, since each has to be mended. An input's
-  date doesn't matter if it's only order-only, or only feeds phony targets.
+  date doesn't matter if it's only order-only and no output links to it, or only feeds phony targets.
 - An ordinary rebuild, after an edit or of a missing output, is listed but isn't trouble.
