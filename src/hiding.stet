@@ -33,6 +33,7 @@ pub fn able_to_hide(outlook: Forecast) -> List<Finding?> {
 // recipe still reads its input.
 pub fn around_circles(files: [File], circular: [Circular], warned: [Finding?]) -> List<Finding?> {
   claim result.size == warned.size
+  claim if circular.is_empty() { result == warned }
   claim every id in 0..warned.size {
     lasts_as_long(result[id], warned[id]) and (result[id] == warned[id] or result[id]?.file == id)
   }
