@@ -53,3 +53,51 @@ test "a reader that goes away ends the tool with 141" with scenarios {
     expect process.wait_for_exit(1m) == 141
   })
 }
+
+// Surveys `rules` in a folder that holds only the sources, and expects this exit code and report.
+fn expect_survey(rules: Str, options: Str = "", exit_code: Int, report: Str) {
+  scenarios.run(main, autostart: false, () => {
+    for source in ["a.c", "b.c", "b.h", "c.h", "parse.y"] { scenarios.write_file(source, "\n") }
+    scenarios.write_file("rules.d", rules)
+    expect run_command("--now 2100-01-01T00:00:00Z {options} rules.d")
+      == CommandResult { exit_code, stdout: "{report}\n" }
+  })
+}
+
+test "a folder that its own outputs depend on is a root" with scenarios {
+  expect_survey("out/a.o: a.c out\nout/b.o: b.c out\nout: ; mkdir out\n", exit_code: 1, report: """
+    Surveyed 5 files (3 outputs) at 2100-01-01T00:00:00Z.
+
+    ROOTS OF THE TROUBLE (1)
+      Folders that outputs in them depend on. Make each order-only: it may cause endless rebuilds, which this report doesn't trace.
+        out (missing) holds out/a.o; never expires by itself
+
+    REBUILT ONCE, AS USUAL (3)
+        out (missing) has to be made
+        out/a.o (missing) has to be made
+        out/b.o (missing) has to be made
+    """)
+}
+
+test "that folder may be spelled another way" with scenarios {
+  expect_survey("./out/a.o: a.c out/\nout/: ; mkdir out\n", "--roots", exit_code: 1, report: """
+    Surveyed 3 files (2 outputs) at 2100-01-01T00:00:00Z.
+
+    ROOTS OF THE TROUBLE (1)
+      Folders that outputs in them depend on. Make each order-only: it may cause endless rebuilds, which this report doesn't trace.
+        out/ (missing) holds out/a.o; never expires by itself
+    """)
+}
+
+test "a folder that's order-only or higher up is no trouble" with scenarios {
+  rules = "out/a.o: a.c | out\nout/sub/b.o: b.c out\nout: ; mkdir -p out/sub\n"
+  expect_survey(rules, exit_code: 0, report: """
+    Surveyed 5 files (3 outputs) at 2100-01-01T00:00:00Z.
+    No trouble found.
+
+    REBUILT ONCE, AS USUAL (3)
+        out (missing) has to be made
+        out/a.o (missing) has to be made
+        out/sub/b.o (missing) has to be made
+    """)
+}

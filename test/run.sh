@@ -276,3 +276,20 @@ ROOTS OF THE TROUBLE (1)
   Circular dependencies. Break each: a circle may rebuild forever, which this report doesn't trace.
     tool (09:00:00.500000000Z) depends on gen.h; never expires by itself
 END
+
+begin output-that-depends-on-its-folder
+mkdir out
+dated 09:00:00.5 a.c b.c
+dated 10:00:00.5 out/a.o
+dated 10:00:02.5 out/b.o
+dated 10:00:01.5 out
+expect_report 1 'out/a.o: a.c out\nout/b.o: b.c out' <<'END'
+Surveyed 5 files (2 outputs) at 12:00:00Z.
+
+ROOTS OF THE TROUBLE (1)
+  Folders that outputs in them depend on. Make each order-only: it may cause endless rebuilds, which this report doesn't trace.
+    out (10:00:01.500000000Z) holds out/a.o; never expires by itself
+
+REBUILT ONCE, AS USUAL (1)
+    out/a.o (10:00:00.500000000Z) is older than out (10:00:01.500000000Z)
+END
