@@ -8,7 +8,6 @@
   each does, at this machine's time. A target such as `all` has to be declared `.PHONY`, or it counts
   as a missing output that is built once. Nor is a recipe taken to write any other file, even with `&:`.
   So these rebuild forever under make, yet get "No trouble found". Should any of them be a root?
-  - An output that depends on its own folder, which changes whenever a file is made in it.
   - A hard link to one input that's older than another, or a symbolic link to an older file that isn't
     among its inputs, as with `board.h: .config` and `ln -sf`.
   - What depends on a target that has inputs, but that no recipe ever creates, as with `group: a.c ;`.
@@ -93,4 +92,8 @@ Findings:
   than the one that's named, which only "will keep being rebuilt".
 - Every future date that matters is a root, even below another, since each has to be mended. An input's
   date doesn't matter if it's only order-only and no output links to it, or only feeds phony targets.
+- A folder is a root if an output directly in it has it as an ordinary input, under any name, whatever
+  the times and even if it's missing. An order-only input, a phony target, a plain file or a folder higher
+  up doesn't count. It's named once, with the first such output that the lists mention, even as an input.
+  An output that's a link is in the folder that holds the link.
 - An ordinary rebuild, after an edit or of a missing output, is listed but isn't trouble.

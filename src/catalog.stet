@@ -2,7 +2,7 @@
 import graph { Graph }
 import ./depfile { Depfile }
 import ./disk { Sighting }
-import ./project { Circular, File, Id, Project, Role }
+import ./project { Circular, File, Id, OwnFolder, Project, Role }
 
 // All that the lists say about one name. Its numbers are positions in the catalog.
 data Entry {
@@ -66,7 +66,7 @@ pub fn Catalog.project(self, sightings: [Sighting]) -> Project {
   for rank, position in order { ranks[position] = rank }
   ids: List<Id> = chosen.map(position => ranks[position])
 
-  var made = Project { files: [] }
+  var made = Project { files: [], own_folders: own_folders(entries, sightings, chosen, ids) }
   for position, entry in @entries { made.ids[entry.name] = ids[position] }
   for position in order {
     entry = entries[position]
@@ -118,6 +118,31 @@ fn Catalog.joined(self, chosen: [Int]) -> List<Entry> {
   }
 
   joined
+}
+
+// Finds each folder that an output in it depends on, with the first such output in the lists.
+fn own_folders(
+  entries: [Entry],
+  sightings: [Sighting],
+  chosen: [Int],
+  ids: [Id],
+) -> List<OwnFolder> {
+  var found = Map<Text, OwnFolder>()
+  for output in chosen {
+    if entries[output].role is not :output { continue }
+
+    place = sightings[output].folder() else continue
+    folder = entries[output].inputs.first_where(input => {
+      seen = sightings[input]
+      (seen.is_folder or seen.status is none)
+        and seen.place == place
+        and entries[input].role is not :phony
+    }) else continue
+
+    _ = found.get_or_insert(place, OwnFolder { folder: ids[folder], output: ids[output] })
+  }
+
+  found.values()
 }
 
 // Turns a file's inputs from positions in the catalog into ids. It leaves out repeats, and returns

@@ -13,12 +13,19 @@ const max_links = 40
 pub data Sighting {
   status: Status?,  // none if the name leads to no file
   place: Text,      // the absolute path that it leads to, even if nothing is there
+  is_folder: Bool = false,
   is_link: Bool = false,
   by_way_of: List<Text> = [],  // the links that lead there in turn, apart from those to its folders
 }
 
 // The absolute path of what the name itself stands for, which may be a link.
 pub fn Sighting.own_place(self) -> Str { @by_way_of.first() else @place }
+
+// The absolute path of the folder that holds the name itself, unless that's the top one.
+pub fn Sighting.folder(self) -> Str? {
+  (above, some(name)) = @own_place().cut_last('/') else return none
+  if name.is_empty() { none } else if above.is_empty() { "/" } else { above }
+}
 
 // Passes on the list at `path`, or each *.d file below it if it's a folder.
 pub fn each_list<E>(path: Path, handle: fn(Str, [u8]) fails E) {
@@ -50,7 +57,8 @@ pub fn examine(folder: Path, names: [Text]) -> List<Sighting> {
     metadata = if is_link or name.ends_with("/") { look_up(path, follow: true) } else { own }
     status = metadata.map(status_of)
     (place, by_way_of) = links.resolve(path) else (path, [])
-    sightings.push(Sighting { status, place, is_link, by_way_of })
+    is_folder = metadata?.kind == :folder
+    sightings.push(Sighting { status, place, is_folder, is_link, by_way_of })
   }
 
   sightings

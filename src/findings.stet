@@ -22,7 +22,8 @@ pub type Fault =
   | lagging_link
   | tied_input
   | rounded_output
-  | circular(Id)  // Its dependency on that input closes a circle.
+  | circular(Id)    // Its dependency on that input closes a circle.
+  | own_folder(Id)  // It's a folder, and an input of that output, which is in it.
 
 pub data Root { file: Id, fault: Fault, expiry: Expiry }
 

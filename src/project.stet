@@ -65,8 +65,13 @@ pub spec fn end_of_links(files: [File], id: Id) -> Id {
 // down to it.
 pub data Circular { file: Id, input: Id, is_order_only: Bool = false }
 
+// An output that has its own folder as an ordinary input. Making any file there changes the
+// folder's time.
+pub data OwnFolder { folder: Id, output: Id }
+
 pub data Project {
   files: List<File>,
   circular: List<Circular> = [],
-  ids: Map<Text, Id> = Map(),  // Several names may stand for one file.
+  own_folders: List<OwnFolder> = [],  // one for each such folder
+  ids: Map<Text, Id> = Map(),         // Several names may stand for one file.
 }

@@ -20,6 +20,7 @@ table fault_heading(fault: Fault) -> Str {
   :tied_input     => "Inputs that may have changed just after an output was made. Rebuild those outputs."
   :rounded_output => "Outputs rounded to whole seconds, which may be all that makes them look old."
   :circular(_)    => "Circular dependencies. Break each: a circle may rebuild forever, which this report doesn't trace."
+  :own_folder(_)  => "Folders that outputs in them depend on. Make each order-only: it may cause endless rebuilds, which this report doesn't trace."
 }
 
 table effect_heading(effect: Effect) -> Str {
@@ -82,7 +83,12 @@ fn Report.section(self, section: Section) -> Text {
 }
 
 fn Report.root_line(self, root: Root) -> Text {
-  detail = if root.fault is :circular(input) { " depends on {@name(input)}" } else { "" }
+  detail = match root.fault {
+    :circular(input) => " depends on {@name(input)}"
+    :own_folder(output) => " holds {@name(output)}"
+    else => ""
+  }
+
   "{@described(root.file)}{detail}; {@root_expiry(root)}"
 }
 

@@ -4,7 +4,7 @@ import ./findings { Fault, Finding, Reason, Root, ends_no_sooner, is_named, last
 import ./forecast { Forecast }
 import ./hiding { rests_on_output }
 import ./next_build
-import ./project { Circular, File, Id, Project }
+import ./project { File, Id, Project }
 import ./stale
 import ./times { Time }
 
@@ -61,7 +61,7 @@ pub fn Survey.new(surveyed: Project, now: Time) -> Survey {
   }
 
   blamed = sections.flat_map(each => each.findings.map(finding => finding.root))
-  Survey { roots: rank(evident_roots(outlook, surveyed.circular) + blamed), sections, routine }
+  Survey { roots: rank(evident_roots(outlook, surveyed) + blamed), sections, routine }
 }
 
 // Lists the findings, apart from those about phony targets that no chain passes through.
@@ -95,7 +95,7 @@ fn section(effect: Effect, files: [File], found: [Finding?]) -> Section {
 
 // A finding blames only one root. This also finds the ones behind it, which would otherwise come to
 // light one at a time, as each was mended.
-fn evident_roots(outlook: Forecast, circular: [Circular]) -> List<Root> {
+fn evident_roots(outlook: Forecast, surveyed: Project) -> List<Root> {
   var is_compared = outlook.files.map(file => file.is_output())  // whether a file's time matters
   for file in outlook.files {
     if not file.is_output() { continue }
@@ -108,8 +108,12 @@ fn evident_roots(outlook: Forecast, circular: [Circular]) -> List<Root> {
     if is_compared[id] or root.fault is :missing_input { roots.push(root) }
   }
 
-  for edge in circular {
+  for edge in surveyed.circular {
     roots.push(Root { file: edge.file, fault: :circular(edge.input), expiry: :permanent })
+  }
+
+  for own in surveyed.own_folders {
+    roots.push(Root { file: own.folder, fault: :own_folder(own.output), expiry: :permanent })
   }
 
   roots
