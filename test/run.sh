@@ -293,3 +293,33 @@ ROOTS OF THE TROUBLE (1)
 REBUILT ONCE, AS USUAL (1)
     out/a.o (10:00:00.500000000Z) is older than out (10:00:01.500000000Z)
 END
+
+begin link-to-an-older-file-that-is-no-input
+mkdir boards
+ln -s boards/rev2.h board.h
+dated 08:00:00.5 boards/rev2.h
+dated 09:00:00.5 .config
+dated 09:00:01.5 -h board.h
+dated 09:00:02.5 a.o
+expect_report 1 'board.h: .config\na.o: board.h' <<'END'
+Surveyed 3 files (2 outputs) at 12:00:00Z.
+
+ROOTS OF THE TROUBLE (1)
+  Links that stay older than an input. Make each link's target depend on that input.
+    board.h -> boards/rev2.h (08:00:00.500000000Z); never expires by itself
+
+REBUILT BY EVERY BUILD (1)
+  Because of board.h; never expires by itself
+    board.h -> boards/rev2.h (08:00:00.500000000Z) has its target's time, and so stays behind .config (09:00:00.500000000Z)
+END
+
+# Once .config is edited again, the link's recipe may point it somewhere else.
+dated 11:00:00.5 .config
+expect_report 0 'board.h: .config\na.o: board.h' <<'END'
+Surveyed 3 files (2 outputs) at 12:00:00Z.
+No trouble found.
+
+REBUILT ONCE, AS USUAL (2)
+    board.h -> boards/rev2.h (08:00:00.500000000Z) is older than .config (11:00:00.500000000Z)
+    a.o (09:00:02.500000000Z) depends on board.h, which is rebuilt
+END
