@@ -24,14 +24,23 @@ WRITE = "@echo $@; touch -d @$$(date +%s.%N) $@"
 IDLE = ["", "", " ;", ";\t ", "\n\t", " ; @", " ; @:", "\n\t-@ true ", "\n\t# no\n\t+", " ; \\\n"]
 
 
-def make_tree(rng, folder, before_target=""):
-    """Fills the folder with files and a Makefile, and returns the outputs."""
+def make_tree(rng, folder, before_target="", loose_link=None):
+    """Fills the folder with files and a Makefile, and returns the outputs.
+
+    `loose_link` makes a link whose target isn't among its inputs, and returns its rule.
+    """
     folder.mkdir()
     (folder / "here").symlink_to(".")
     names, sources, outputs, rules = [], [], [], []
     for number in range(rng.randint(3, 10)):
         name = f"f{number}"
         role = rng.choice(["source"] * 3 + ["output"] * 6 + ["link", "placeholder", "phony"])
+        if loose_link and rng.random() < 0.3:
+            rules.append(loose_link(rng, folder, name, sources))
+            outputs.append(name)
+            names.append(name)
+            continue
+
         if role == "link" and outputs and names[-1] == outputs[-1]:
             # Make has to reach a link before its target, as the survey assumes (NOTES.md). So later
             # files use only the link, and the goals are given last first.
@@ -69,6 +78,22 @@ def make_tree(rng, folder, before_target=""):
     return outputs
 
 
+def link_to_source(rng, folder, name, sources):
+    """Makes a link after all its inputs, to a source or to a file that no rule names."""
+    dates = {each: (folder / each).stat().st_mtime_ns for each in sources if (folder / each).exists()}
+    target = rng.choice([f"store-{name}", *dates])
+    if target not in dates:
+        (folder / target).touch()
+        os.utime(folder / target, ns=(START, START + rng.choice(OFFSETS[1:])))
+
+    # Make reads a date before 1970 as one that's too late to give a link.
+    inputs = [each for each in dates if each != target and dates[each] >= 0 and rng.random() < 0.7]
+    (folder / name).symlink_to(target)
+    made = max([START] + [dates[each] + 1 for each in inputs])
+    os.utime(folder / name, ns=(START, made), follow_symlinks=False)
+    return f"{name}: {' '.join(inputs)} ; @echo $@; ln -sf {target} $@"
+
+
 def run(command, folder):
     return subprocess.run(command, cwd=folder, capture_output=True, text=True)
 
@@ -99,15 +124,15 @@ def build(folder, outputs):
     return set(run(["make", "-krs", *reversed(outputs)], folder).stdout.split())
 
 
-def check(seed):
-    folder = Path(f"tree{seed}")
-    outputs = make_tree(random.Random(seed), folder)
+def check(seed, kind="tree", **options):
+    folder = Path(f"{kind}{seed}")
+    outputs = make_tree(random.Random(seed), folder, **options)
     if not outputs:
         return
 
     report, once, repeating = survey(folder)
     first, second = (build(folder, outputs) for _ in range(2))
-    context = f"seed {seed}: make built {first} and then {second}, but:\n{report}"
+    context = f"{folder}: make built {first} and then {second}, but:\n{report}"
     assert first - repeating == once and second == repeating, context
 
 
@@ -129,6 +154,7 @@ def check_order_only_links(seed):
 if shutil.which("make"):
     for seed in range(400):
         check(seed)
+        check(seed, "link-to-source", loose_link=link_to_source)
         check_order_only_links(seed)
 else:
     Path(os.environ["SKIP_FILE"]).write_text("GNU make isn't installed")

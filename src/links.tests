@@ -1,0 +1,130 @@
+// A link that was made after an input that's newer than its target has to be reported just as if
+// the lists gave that target as an input. Any other link is an output like the rest.
+import file_details
+import io
+import system { FakeDisk, FileTime }
+import ./catalog { Catalog }
+import ./depfile
+import ./disk
+import ./report { Report }
+import ./samples { now }
+import ./survey { Survey }
+import ./times
+
+with Fs, Disk, FileInfo, FileControl = FakeDisk.new()
+
+table Date | seconds: Int {
+  first    | -40
+  second   | -30
+  third    | -20
+  fourth   | -10
+  ahead    | 10
+  far_off  | 20
+}
+
+// What the lists say of the link's target, rev2.h.
+table Target | path: Str      | rules: Str {
+  unlisted   | "/here/rev2.h" | ""
+  source     | "rev2.h"       | "b.o: rev2.h\n"
+  output     | "rev2.h"       | "rev2.h: rev2.in\n"
+}
+
+data Tree {
+  target: Target,
+  is_by_way_of_link: Bool,
+  rev2_in: Date,
+  rev2: Date,
+  config: Date,
+  makefile: Date,
+  link: Date,
+  object: Date,
+}
+
+fn set_date(name: Str, date: Date, nanos: Int = 5) {
+  stored = FileTime.from_seconds(Int(now / times.second) + date.seconds, nanos)
+  file_details.set_times("./{name}", stored, stored)
+}
+
+fn Tree.fill_disk(self) {
+  top = io.Folder.open_to_edit(".")
+  file_details.make_symlink_below(top, "current.h", "rev2.h")
+  file_details.make_symlink_below(
+    top,
+    "board.h",
+    if @is_by_way_of_link { "current.h" } else { "rev2.h" },
+  )
+  set_date("board.h", @link)
+  files: List<(Text, Date)> = [
+    ("rev2.in", @rev2_in),
+    ("rev2.h", @rev2),
+    (".config", @config),
+    ("Makefile", @makefile),
+    ("a.o", @object),
+  ]
+  for (name, date) in files {
+    Fs.files[name] = []
+    set_date(name, date)
+  }
+}
+
+// The report's lines in sorted order, apart from those that count the files.
+fn lines_about(list: Str) -> List<Text> {
+  var rules = Catalog()
+  rules.add(depfile.parse(list))
+  made = rules.project(disk.examine(".", rules.names()))
+  found = Survey(made, now)
+  wording = Report { files: made.files, now }
+  printed = wording.summary(found, names_all: true) + wording.chains(found)
+  printed.lines()[1..].map(line => "{line}").sorted()
+}
+
+fn has_lagging_link(list: Str) -> Bool {
+  lines_about(list).any(line => line.contains("Links that stay older than an input"))
+}
+
+test "a link lags just if it was made no sooner than an input that's newer than its target" (
+  tree: Tree,
+) {
+  tree.fill_disk()
+  list = "{tree.target.rules}a.o: board.h\nboard.h: .config Makefile"
+  has_not_helped = [tree.config, tree.makefile].any(
+    input => tree.rev2.seconds < input.seconds <= tree.link.seconds
+  )
+
+  if has_not_helped {
+    expect lines_about(list) == lines_about("{list} {tree.target.path}")
+  } else {
+    expect not has_lagging_link(list)
+  }
+}
+
+const lagging = Tree {
+  target: :unlisted,
+  is_by_way_of_link: false,
+  rev2_in: :first,
+  rev2: :first,
+  config: :second,
+  makefile: :first,
+  link: :third,
+  object: :fourth,
+}
+
+test "an input that's order-only or phony doesn't make a link lag" {
+  lagging.fill_disk()
+  expect has_lagging_link("board.h: .config")
+  expect not has_lagging_link(each("board.h: | .config", "board.h: .config\n.PHONY: .config"))
+}
+
+test "a link whose time is rounded down ties with an input in the same second" {
+  lagging.fill_disk()
+  nanos = each(0, 1)
+  set_date("board.h", :second, nanos)
+  expect has_lagging_link("board.h: .config") == (nanos == 0)
+}
+
+test "a link's target closes no circle that the lists don't have" {
+  lagging.fill_disk()
+  first = each("", "rev2.h: rev2.in\n")
+  list = "{first}board.h: .config\n{each("rev2.h: board.h", "rev2.h: | board.h")}"
+  expect has_lagging_link(list) and not lines_about(list).any(line => line.contains("Circular"))
+}
