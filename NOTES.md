@@ -8,8 +8,7 @@
   each does, at this machine's time. A target such as `all` has to be declared `.PHONY`, or it counts
   as a missing output that is built once. Nor is a recipe taken to write any other file, even with `&:`.
   So these rebuild forever under make, yet get "No trouble found". Should any of them be a root?
-  - A hard link to one input that's older than another, or a symbolic link to an older file that isn't
-    among its inputs, as with `board.h: .config` and `ln -sf`.
+  - A hard link to one input that's older than another.
   - What depends on a target that has inputs, but that no recipe ever creates, as with `group: a.c ;`.
 - **Is every tie trouble?** Here each is, since times can't show which came first. But a healthy build
   has ties too, from `cp -p` or from two quick recipes in one tick of the kernel's clock. It then exits
@@ -67,6 +66,11 @@ Files:
 - An output that's a symbolic link to one of its inputs keeps that input's time when it's remade.
   That input counts as an ordinary one even if it's order-only. Make then leaves the link's own recipe
   alone when the input is rebuilt, and may rebuild the link's users a build late, or by every other build.
+- A link's target also counts as its input if the link itself was made after an ordinary input that's
+  newer than that target, or ties with one. That's judged by the link's own modification time. If no list
+  names the target, it's shown by its absolute path, and isn't counted among the files. If it's made from
+  the link in turn, its present time is taken to last. A link that's older than each such input is an
+  ordinary output.
 - The kernel may update the access times of the lists, folders and links that are read.
 
 Findings:

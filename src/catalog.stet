@@ -3,6 +3,7 @@ import graph { Graph }
 import ./depfile { Depfile }
 import ./disk { Sighting }
 import ./project { Circular, File, Id, OwnFolder, Project, Role }
+import ./times
 
 // All that the lists say about one name. Its numbers are positions in the catalog.
 data Entry {
@@ -52,22 +53,26 @@ fn Catalog.number(edit self, names: [Text]) -> List<Size> {
 }
 
 // `sightings` has an item for each of `names()`.
-pub fn Catalog.project(self, sightings: [Sighting]) -> Project {
+pub fn Catalog.project(take self, take sightings: List<Sighting>) -> Project {
   require sightings.size == @entries.size
 
-  chosen = @chosen_names(sightings)
-  entries = @joined(chosen)
-  needs = Graph.of(entries, (edges, entry) => {
-    for input in entry.inputs + entry.order_only { edges.add(chosen[input]) }
-  })
+  listed = @entries.size
+  links = @add_link_targets(edit sightings)
+  var chosen = @chosen_names(sightings), entries = @joined(chosen)
+  loose = links.filter(
+    each => chosen[each.link] == each.link and lacks_target(entries, sightings, each.link)
+  )
+  stuck = loose.filter(each => is_stuck(entries, sightings, each.link))
+  depend_on_targets(edit entries, edit chosen, stuck)
 
-  order = needs.postorder(chosen)  // allow(slow-guard): It runs once.
+  // A link's target only becomes a file of the project if a list names it, or it's now an input.
+  order = needs(entries, chosen).postorder(chosen[..listed])  // allow(slow-guard): It runs once.
   var ranks = List.filled(@entries.size, Id(0))
   for rank, position in order { ranks[position] = rank }
   ids: List<Id> = chosen.map(position => ranks[position])
 
   var made = Project { files: [], own_folders: own_folders(entries, sightings, chosen, ids) }
-  for position, entry in @entries { made.ids[entry.name] = ids[position] }
+  for position, entry in @entries[..listed] { made.ids[entry.name] = ids[position] }
   for position in order {
     entry = entries[position]
     sighting = sightings[position]
@@ -79,7 +84,7 @@ pub fn Catalog.project(self, sightings: [Sighting]) -> Project {
       made.circular.push(Circular { file: id, input, is_order_only: true })
     }
 
-    leads_to = if sighting.is_link { some(sighting.place) } else { none }
+    leads_to = if sighting.is_link() { some(sighting.place) } else { none }
     var file = File {
       name: entry.name,
       role: entry.role,
@@ -87,6 +92,7 @@ pub fn Catalog.project(self, sightings: [Sighting]) -> Project {
       inputs,
       order_only,
       leads_to,
+      is_listed: position < listed,
     }
 
     target = (file.inputs + file.order_only).first_where(
@@ -102,6 +108,61 @@ pub fn Catalog.project(self, sightings: [Sighting]) -> Project {
   }
 
   made
+}
+
+fn needs(entries: [Entry], chosen: [Int]) -> Graph {
+  Graph.of(entries, (edges, entry) => {
+    for input in entry.inputs + entry.order_only { edges.add(chosen[input]) }
+  })
+}
+
+// An output that's a symbolic link, and the name that was added for its target.
+data Link { link: Size, target: Size }
+
+// Adds a name for the target of each output that's a link, whether or not the lists have one.
+fn Catalog.add_link_targets(edit self, edit sightings: List<Sighting>) -> List<Link> {
+  var links = List<Link>()
+  for link in 0..@entries.size {
+    if @entries[link].role is :output and sightings[link].target() is some(target) {
+      links.push(Link { link, target: @entries.size })
+      @entries.push(Entry { name: target.place })
+      sightings.push(target)
+    }
+  }
+
+  links
+}
+
+fn lacks_target(entries: [Entry], sightings: [Sighting], link: Size) -> Bool {
+  (entries[link].inputs + entries[link].order_only).all(
+    input => sightings[input].place != sightings[link].place
+  )
+}
+
+// Whether a link was made after an input that's newer than its target, so that remaking it hasn't
+// helped. A tie counts, since the two may have been made in one tick of the clock.
+fn is_stuck(entries: [Entry], sightings: [Sighting], link: Size) -> Bool {
+  made = sightings[link].link_time else return false
+  target_time = sightings[link].status?.modified else return false
+  entries[link].inputs.any(
+    input => entries[input].role is not :phony
+      and sightings[input].status?.modified is some(time)
+      and time > target_time
+      and (made > time or times.may_be_later(made, time))
+  )
+}
+
+// Gives each of these links its target as an input. A target that's made from the link in turn is
+// taken as it stands, like a source, since the lists have no such circle.
+fn depend_on_targets(edit entries: [Entry], edit chosen: [Int], links: [Link]) {
+  if links.is_empty() { return }
+
+  for each in links { entries[each.link].inputs.push(each.target) }
+
+  circles = needs(entries, chosen).strongly_connected_components().labels
+  for each in links {
+    if circles[each.link] == circles[chosen[each.target]] { chosen[each.target] = each.target }
+  }
 }
 
 // Moves the inputs of each name to the one that's chosen for its file. It leaves out an input

@@ -10,7 +10,7 @@ fn project_of(lists: [Str], links: [(Text, Text)] = [], exists: Bool = true) -> 
   catalog.project(catalog.names().map(name => Sighting {
     status,
     place: targets.get(name) else name,
-    is_link: targets.has(name),
+    link_time: if targets.has(name) { some(0) } else { none },
     by_way_of: if targets.has(name) { [name] } else { [] },
   }))
 }

@@ -4,7 +4,7 @@ import io
 import system
 import unix
 import ./project { Status }
-import ./times
+import ./times { Time }
 
 // Linux gives up on a path after this many links.
 const max_links = 40
@@ -14,8 +14,16 @@ pub data Sighting {
   status: Status?,  // none if the name leads to no file
   place: Text,      // the absolute path that it leads to, even if nothing is there
   is_folder: Bool = false,
-  is_link: Bool = false,
+  link_time: Time? = none,     // If the name is a symbolic link, this is when the link was made.
   by_way_of: List<Text> = [],  // the links that lead there in turn, apart from those to its folders
+}
+
+pub fn Sighting.is_link(self) -> Bool { @link_time is not none }
+
+// If this is a link, returns a sighting of the file at its end, as it's reached from the link.
+pub fn Sighting.target(self) -> Sighting? {
+  if not @is_link() or @by_way_of.is_empty() { return none }
+  Sighting { ..self, link_time: none, by_way_of: @by_way_of[1..] }
 }
 
 // The absolute path of what the name itself stands for, which may be a link.
@@ -58,7 +66,8 @@ pub fn examine(folder: Path, names: [Text]) -> List<Sighting> {
     status = metadata.map(status_of)
     (place, by_way_of) = links.resolve(path) else (path, [])
     is_folder = metadata?.kind == :folder
-    sightings.push(Sighting { status, place, is_folder, is_link, by_way_of })
+    link_time = if is_link { own.map(link => times.from_file_time(link.modified)) } else { none }
+    sightings.push(Sighting { status, place, is_folder, link_time, by_way_of })
   }
 
   sightings

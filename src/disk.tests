@@ -14,7 +14,7 @@ test "a link has its target's time, to the nanosecond" {
   name: Text = each("src/a.h", "b.h", "include/../src//a.h", "/here/include/a.h")
   found = sighting(name)
   expect found.status?.modified == 7_000_000_005
-  expect found.place == "/here/src/a.h" and found.is_link == (name == "b.h")
+  expect found.place == "/here/src/a.h" and found.is_link() == (name == "b.h")
 }
 
 test "a time that make can't hold is read as make reads it" {
@@ -29,10 +29,12 @@ test "a time that make can't hold is read as make reads it" {
 
 test "a dangling link is missing, but still leads somewhere" {
   file_details.make_symlink("out/config.h", "config.h")
+  stored = FileTime.from_seconds(7, 5)
+  file_details.set_times("config.h", stored, stored)
   expect sighting("config.h") == Sighting {
     status: none,
     place: "/here/out/config.h",
-    is_link: true,
+    link_time: 7_000_000_005,
     by_way_of: ["/here/config.h"],
   }
 }

@@ -25,6 +25,7 @@ pub data File {
   inputs: List<Id> = [],
   order_only: List<Id> = [],  // These have to be made first, but their times don't count.
   leads_to: Text? = none,     // where the name ends up, if it's a symbolic link
+  is_listed: Bool = true,     // A link's target may be a file that no list names.
 }
 
 pub fn File.is_output(self) -> Bool { @role is :output | :link(_) }

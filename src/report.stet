@@ -37,9 +37,12 @@ table effect_heading(effect: Effect) -> Str {
 // names the first few of each kind and sums up the rest.
 pub fn Report.summary(self, found: Survey, names_all: Bool) -> Text {
   outputs = @files.count(file => file.is_output()).with_noun("output", "outputs")
-  total = @files.count(file => file.role is not :phony).with_noun("file", "files")
+  total =
+    @files.count(file => file.is_listed and file.role is not :phony).with_noun("file", "files")
   var text = "Surveyed {total} ({outputs}) at {times.show(@now)}.\n"
-  rounded = @files.count(file => file.modified() is some(date) and times.is_rounded(date))
+  rounded = @files.count(
+    file => file.is_listed and file.modified() is some(date) and times.is_rounded(date)
+  )
   if rounded > 0 {
     text.add("{rounded.with_noun("time is", "times are")} rounded to whole seconds.\n")
   }
