@@ -323,3 +323,21 @@ REBUILT ONCE, AS USUAL (2)
     board.h -> boards/rev2.h (08:00:00.500000000Z) is older than .config (11:00:00.500000000Z)
     a.o (09:00:02.500000000Z) depends on board.h, which is rebuilt
 END
+
+begin link-to-an-output-that-is-no-input
+ln -s a.so.1 a.so
+dated 15:00:00.5 a.c
+dated 09:00:00.5 a.so.1
+dated 09:00:01.5 app
+expect_report 1 'a.so.1: a.c\na.so: ; ln -s a.so.1 a.so\napp: a.so' <<'END'
+Surveyed 4 files (3 outputs) at 12:00:00Z.
+
+ROOTS OF THE TROUBLE (1)
+  Inputs dated in the future. Touch each.
+    a.c (15:00:00.500000000Z); expires 15:00:01Z, in 3h 1m
+
+REBUILT BY EVERY BUILD (2)
+  Because of a.c; expires 15:00:01Z, in 3h 1m
+    a.so.1 (09:00:00.500000000Z) depends on a.c (15:00:00.500000000Z), which is dated in the future
+    app (09:00:01.500000000Z) depends on a.so.1, which keeps being rebuilt
+END
