@@ -36,8 +36,14 @@ def make_tree(rng, folder, before_target="", loose_link=None):
         name = f"f{number}"
         role = rng.choice(["source"] * 3 + ["output"] * 6 + ["link", "placeholder", "phony"])
         if loose_link and rng.random() < 0.3:
-            rules.append(loose_link(rng, folder, name, sources))
-            outputs.append(name)
+            rules.append(loose_link(rng, folder, name, sources, outputs))
+
+            # Few random outputs are up to date, so this one shows what the link alone passes on.
+            user = f"f{number + 100}"
+            (folder / user).touch()
+            os.utime(folder / user, ns=(START, START - SECOND))
+            rules.append(f"{user}: {name} ; {WRITE}")
+            outputs += [name, user]
             names.append(name)
             continue
 
@@ -78,9 +84,9 @@ def make_tree(rng, folder, before_target="", loose_link=None):
     return outputs
 
 
-def link_to_source(rng, folder, name, sources):
+def link_to_source(rng, folder, name, sources, _outputs):
     """Makes a link after all its inputs, to a source or to a file that no rule names."""
-    dates = {each: (folder / each).stat().st_mtime_ns for each in sources if (folder / each).exists()}
+    dates = dates_of(folder, sources)
     target = rng.choice([f"store-{name}", *dates])
     if target not in dates:
         (folder / target).touch()
@@ -92,6 +98,22 @@ def link_to_source(rng, folder, name, sources):
     made = max([START] + [dates[each] + 1 for each in inputs])
     os.utime(folder / name, ns=(START, made), follow_symlinks=False)
     return f"{name}: {' '.join(inputs)} ; @echo $@; ln -sf {target} $@"
+
+
+def link_to_output(rng, folder, name, sources, outputs):
+    """Makes a link after all its inputs, to another output, which may be missing or about to change."""
+    if not outputs:
+        return link_to_source(rng, folder, name, sources, outputs)
+
+    target = rng.choice(outputs)
+    (folder / name).symlink_to(target)
+    past = [each for each, date in dates_of(folder, sources).items() if 0 <= date < START]
+    inputs = [each for each in past if rng.random() < 0.7]
+    return f"{name}: {' '.join(inputs)} ; @echo $@; ln -sf {target} $@"
+
+
+def dates_of(folder, names):
+    return {each: (folder / each).stat().st_mtime_ns for each in names if (folder / each).exists()}
 
 
 def run(command, folder):
@@ -151,10 +173,26 @@ def check_order_only_links(seed):
     assert repeating - links <= builds[-2] | builds[-1] <= repeating, context
 
 
+def check_links_to_outputs(seed):
+    """Here each target is built before its link is looked at, so make may skip the link's recipe."""
+    folder = Path(f"link-to-output{seed}")
+    outputs = make_tree(random.Random(seed), folder, loose_link=link_to_output)
+    links = {name for name in outputs if (folder / name).is_symlink()}
+    if not links:
+        return
+
+    report, once, repeating = survey(folder)
+    first, second = (build(folder, outputs[::-1]) for _ in range(2))
+    context = f"{folder}: make built {first} and then {second}, but:\n{report}"
+    assert first - repeating - links == once - links and second - links == repeating - links, context
+    assert second & links <= repeating, context
+
+
 if shutil.which("make"):
     for seed in range(400):
         check(seed)
         check(seed, "link-to-source", loose_link=link_to_source)
         check_order_only_links(seed)
+        check_links_to_outputs(seed)
 else:
     Path(os.environ["SKIP_FILE"]).write_text("GNU make isn't installed")
