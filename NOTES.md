@@ -69,8 +69,9 @@ Files:
 - A link's target also counts as its input if the link itself was made after an ordinary input that's
   newer than that target, or ties with one. That's judged by the link's own modification time. If no list
   names the target, it's shown by its absolute path, and isn't counted among the files. If it's made from
-  the link in turn, its present time is taken to last. A link that's older than each such input is an
-  ordinary output.
+  the link in turn, or can't be built, its present time is taken to last.
+- Any other output that's a link is an ordinary one. If it leads to another output that can be built, what
+  uses the link uses that output too.
 - The kernel may update the access times of the lists, folders and links that are read.
 
 Findings:

@@ -59,11 +59,12 @@ pub fn Catalog.project(take self, take sightings: List<Sighting>) -> Project {
   listed = @entries.size
   links = @add_link_targets(edit sightings)
   var chosen = @chosen_names(sightings), entries = @joined(chosen)
-  loose = links.filter(
-    each => chosen[each.link] == each.link and lacks_target(entries, sightings, each.link)
+  follow_links(
+    edit entries,
+    edit chosen,
+    sightings,
+    links.filter(each => chosen[each.link] == each.link),
   )
-  stuck = loose.filter(each => is_stuck(entries, sightings, each.link))
-  depend_on_targets(edit entries, edit chosen, stuck)
 
   // A link's target only becomes a file of the project if a list names it, or it's now an input.
   order = needs(entries, chosen).postorder(chosen[..listed])  // allow(slow-guard): It runs once.
@@ -133,6 +134,58 @@ fn Catalog.add_link_targets(edit self, edit sightings: List<Sighting>) -> List<L
   links
 }
 
+// Adds the dependencies that the lists leave out if a link's target isn't among its inputs. Where
+// a target is chosen to stand for itself, it's taken as it is on the disk, like a source.
+fn follow_links(edit entries: [Entry], edit chosen: [Int], sightings: [Sighting], links: [Link]) {
+  loose = links.filter(each => lacks_target(entries, sightings, each.link))
+  if loose.is_empty() { return }
+
+  // Make doesn't know of these dependencies, so a target that can't be remade holds nothing up.
+  is_blocked = needs(entries, chosen).ancestors(
+    List.filled_by(entries.size, at => entries[at].role is :source and sightings[at].status is none)
+  )
+  for each in links {
+    if is_blocked[chosen[each.target]] { chosen[each.target] = each.target }
+  }
+
+  stuck = loose.filter(each => is_stuck(entries, sightings, each.link))
+  ordinary = loose.filter(each => not is_stuck(entries, sightings, each.link))
+  depend_past_links(edit entries, chosen, sightings, links, ordinary)
+  for each in stuck { entries[each.link].inputs.push(each.target) }
+
+  // A target may be made from its own link, which is no circle in the lists.
+  circles = needs(entries, chosen).strongly_connected_components().labels
+  for each in stuck {
+    if circles[each.link] == circles[chosen[each.target]] { chosen[each.target] = each.target }
+  }
+}
+
+// An ordinary output that's a link changes whenever its target is rebuilt, with no recipe of its
+// own being run. So what uses it, or a link that leads through it, uses that target too.
+fn depend_past_links(
+  edit entries: [Entry],
+  chosen: [Int],
+  sightings: [Sighting],
+  links: [Link],
+  ordinary: [Link],
+) {
+  places = Set.of(ordinary.map(each => sightings[each.link].by_way_of[0]))
+  var behind = List<Size?>.filled(entries.size, none)
+  for each in links {
+    if entries[chosen[each.target]].role is :output
+        and sightings[each.link].by_way_of.any(place => places.has(place)) {
+      behind[each.link] = each.target
+    }
+  }
+
+  for user, edit entry in entries {
+    if entry.role is not :output { continue }
+
+    targets = entry.inputs.filter_map(input => behind[chosen[input]])
+    entry.inputs.append(targets.filter(target => sightings[target].place != sightings[user].place))
+  }
+}
+
 fn lacks_target(entries: [Entry], sightings: [Sighting], link: Size) -> Bool {
   (entries[link].inputs + entries[link].order_only).all(
     input => sightings[input].place != sightings[link].place
@@ -150,19 +203,6 @@ fn is_stuck(entries: [Entry], sightings: [Sighting], link: Size) -> Bool {
       and time > target_time
       and (made > time or times.may_be_later(made, time))
   )
-}
-
-// Gives each of these links its target as an input. A target that's made from the link in turn is
-// taken as it stands, like a source, since the lists have no such circle.
-fn depend_on_targets(edit entries: [Entry], edit chosen: [Int], links: [Link]) {
-  if links.is_empty() { return }
-
-  for each in links { entries[each.link].inputs.push(each.target) }
-
-  circles = needs(entries, chosen).strongly_connected_components().labels
-  for each in links {
-    if circles[each.link] == circles[chosen[each.target]] { chosen[each.target] = each.target }
-  }
 }
 
 // Moves the inputs of each name to the one that's chosen for its file. It leaves out an input

@@ -128,3 +128,16 @@ test "a link's target closes no circle that the lists don't have" {
   list = "{first}board.h: .config\n{each("rev2.h: board.h", "rev2.h: | board.h")}"
   expect has_lagging_link(list) and not lines_about(list).any(line => line.contains("Circular"))
 }
+
+test "a phony target that makes a link first closes no circle with the link's target" {
+  lagging.fill_disk()
+  list = "rev2.h: | prepare\nprepare: board.h\nboard.h: ; ln\n.PHONY: prepare"
+  expect lines_about(list) == ["No trouble found."]
+}
+
+test "what uses a link misses no rebuild of the output behind it, however many links lead there" {
+  Tree { ..lagging, is_by_way_of_link: true, rev2_in: :second }.fill_disk()
+  links = each("board.h: ; ln", "board.h: current.h\ncurrent.h: ; ln", "board.h current.h: ; ln")
+  expect lines_about("a.o: board.h\n{links}\nrev2.h: rev2.in")
+    .any(line => line.starts_with("    a.o ") and line.ends_with("on rev2.h, which is rebuilt"))
+}

@@ -109,7 +109,9 @@ def link_to_output(rng, folder, name, sources, outputs):
     (folder / name).symlink_to(target)
     past = [each for each, date in dates_of(folder, sources).items() if 0 <= date < START]
     inputs = [each for each in past if rng.random() < 0.7]
-    return f"{name}: {' '.join(inputs)} ; @echo $@; ln -sf {target} $@"
+
+    # A recipe is assumed to write its output (NOTES.md), so this one never leaves its link dangling.
+    return f"{name}: {' '.join(inputs)} ; @ln -sf {target} $@; test -e $@ && echo $@ && exit; {WRITE[1:]}"
 
 
 def dates_of(folder, names):
