@@ -2,7 +2,7 @@
 // against the rules themselves.
 import file_details
 import io
-import system { FakeDisk }
+import system { FakeDisk, FileTime }
 import ./catalog { Catalog }
 import ./depfile
 import ./disk
@@ -115,4 +115,11 @@ test "an output that's a link is in the folder that holds the link" {
 
 test "the top of the file system is a folder like any other" {
   expect named_folders("/a.o: /") == [("/", "/a.o")]
+}
+
+test "a link to its own folder doesn't depend on that folder unless the lists say so" {
+  fill_disk()
+  file_details.set_times("/here", FileTime.from_seconds(1, 0), FileTime.from_seconds(1, 0))
+  file_details.set_times("plain", FileTime.from_seconds(2, 0), FileTime.from_seconds(2, 0))
+  expect named_folders("to-top: plain") == []
 }
