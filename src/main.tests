@@ -101,3 +101,71 @@ test "a folder that's order-only or higher up is no trouble" with scenarios {
         out/sub/b.o (missing) has to be made
     """)
 }
+
+test "a missing target whose recipe does nothing never appears" with scenarios {
+  expect_survey("a.o: a.c headers\nheaders: b.h ;\nfw.elf: a.o\n", exit_code: 1, report: """
+    Surveyed 5 files (3 outputs) at 2100-01-01T00:00:00Z.
+
+    ROOTS OF THE TROUBLE (1)
+      Missing inputs whose rules are empty. Restore each, or remove the list that names it.
+        headers (missing); never expires by itself
+
+    REBUILT BY EVERY BUILD (2)
+      Because of headers; never expires by itself
+        a.o (missing) depends on headers (missing), which never appears
+        fw.elf (missing) depends on a.o, which keeps being rebuilt
+    """)
+}
+
+test "that recipe may be in any of its rules" with scenarios {
+  rules = "a.o: a.c headers\nheaders: b.h\n\t@:\nheaders: c.h\n"
+  expect_survey(rules, "--roots", exit_code: 1, report: """
+    Surveyed 5 files (2 outputs) at 2100-01-01T00:00:00Z.
+
+    ROOTS OF THE TROUBLE (1)
+      Missing inputs whose rules are empty. Restore each, or remove the list that names it.
+        headers (missing); never expires by itself
+    """)
+}
+
+test "an input that's about to be rebuilt may write such a target" with scenarios {
+  expect_survey(
+    "a.o: a.c parse.h\nparse.h: parse.c ;\nparse.c: parse.y\n",
+    exit_code: 0,
+    report: """
+      Surveyed 5 files (3 outputs) at 2100-01-01T00:00:00Z.
+      No trouble found.
+
+      REBUILT ONCE, AS USUAL (3)
+          parse.c (missing) has to be made
+          parse.h (missing) has to be made
+          a.o (missing) has to be made
+      """,
+  )
+}
+
+test "a target with no recipe at all is expected to be made" with scenarios {
+  expect_survey("a.o: a.c headers\nheaders: b.h\n", exit_code: 0, report: """
+    Surveyed 4 files (2 outputs) at 2100-01-01T00:00:00Z.
+    No trouble found.
+
+    REBUILT ONCE, AS USUAL (2)
+        headers (missing) has to be made
+        a.o (missing) has to be made
+    """)
+}
+
+test "a target that can't be built is blocked, though its recipe does nothing" with scenarios {
+  expect_survey("a.o: a.c headers\nheaders: gone.h ;\n", exit_code: 1, report: """
+    Surveyed 4 files (2 outputs) at 2100-01-01T00:00:00Z.
+
+    ROOTS OF THE TROUBLE (1)
+      Missing inputs that no rule makes. Restore each, or remove the list that names it.
+        gone.h (missing); never expires by itself
+
+    CAN'T BE BUILT (2)
+      Because of gone.h; never expires by itself
+        headers (missing) needs gone.h (missing), which can't be made
+        a.o (missing) needs headers (missing), which can't be made
+    """)
+}
