@@ -24,14 +24,15 @@ WRITE = "@echo $@; touch -d @$$(date +%s.%N) $@"
 IDLE = ["", "", " ;", ";\t ", "\n\t", " ; @", " ; @:", "\n\t-@ true ", "\n\t# no\n\t+", " ; \\\n"]
 
 
-def make_tree(rng, folder, before_target="", loose_link=None):
+def make_tree(rng, folder, before_target="", loose_link=None, has_groups=False):
     """Fills the folder with files and a Makefile, and returns the outputs.
 
-    `loose_link` makes a link whose target isn't among its inputs, and returns its rule.
+    `loose_link` makes a link whose target isn't among its inputs, and returns its rule. A group is a
+    missing target with inputs, whose recipe does nothing.
     """
     folder.mkdir()
     (folder / "here").symlink_to(".")
-    names, sources, outputs, rules = [], [], [], []
+    names, sources, groups, outputs, rules = [], [], [], [], []
     for number in range(rng.randint(3, 10)):
         name = f"f{number}"
         role = rng.choice(["source"] * 3 + ["output"] * 6 + ["link", "placeholder", "phony"])
@@ -44,6 +45,12 @@ def make_tree(rng, folder, before_target="", loose_link=None):
             os.utime(folder / user, ns=(START, START - SECOND))
             rules.append(f"{user}: {name} ; {WRITE}")
             outputs += [name, user]
+            names.append(name)
+            continue
+
+        if has_groups and (sources or groups) and rng.random() < 0.4:
+            rules.append(group_rules(rng, name, sources + groups))
+            groups.append(name)
             names.append(name)
             continue
 
@@ -82,6 +89,14 @@ def make_tree(rng, folder, before_target="", loose_link=None):
 
     (folder / "Makefile").write_text("\n".join(rules) + "\n")
     return outputs
+
+
+def group_rules(rng, name, choices):
+    """None of the inputs is ever rebuilt. The recipe may be in a rule of its own."""
+    first, second = (rng.choice(["", "| "]) + rng.choice(choices) for _ in range(2))
+    recipe = rng.choice([each for each in IDLE if each])
+    rules = [f"{name}: {rng.choice(['', first])}{recipe}", f"{name}: {second}"]
+    return "\n".join(rng.sample(rules, 2))
 
 
 def link_to_source(rng, folder, name, sources, _outputs):
@@ -193,6 +208,7 @@ def check_links_to_outputs(seed):
 if shutil.which("make"):
     for seed in range(400):
         check(seed)
+        check(seed, "groups", has_groups=True)
         check(seed, "link-to-source", loose_link=link_to_source)
         check_order_only_links(seed)
         check_links_to_outputs(seed)
