@@ -9,7 +9,6 @@
   as a missing output that is built once. Nor is a recipe taken to write any other file, even with `&:`.
   So these rebuild forever under make, yet get "No trouble found". Should any of them be a root?
   - A hard link to one input that's older than another.
-  - What depends on a target that has inputs, but that no recipe ever creates, as with `group: a.c ;`.
 - **Is every tie trouble?** Here each is, since times can't show which came first. But a healthy build
   has ties too, from `cp -p` or from two quick recipes in one tick of the kernel's clock. It then exits
   with 1, and rebuilding doesn't help. Leaving those out would miss the edits that a `touch *` hides.
@@ -52,6 +51,10 @@ Lists:
 - A target with no inputs and no command, as `-MP` writes, isn't an output. If it's missing, what
   depends on it is rebuilt forever, as is what depends on a phony target. A line of a recipe is a
   command unless it's blank, a comment, `:` or `true`, and nothing more is read from it.
+- A missing output never appears if it's given a recipe, after `;` or a tab, and no rule gives it a
+  command. It's then reported like a missing `FORCE: ;`, and only if a real output waits on it, but counts
+  among the outputs. This leaves out one that can't be built, and one with an input whose recipe the next
+  build runs. That input may be order-only, or a phony target that has a command.
 - The dependency that closes a circle is named as a root, and then counts only for what's able to
   hide edits. Circles are entered in the order that the lists give. Make may drop another dependency,
   or none if the circle goes through a second name for a file, and then it rebuilds them forever.
@@ -96,7 +99,8 @@ Findings:
 - A chain line gives that root's cause. So a link to a future file may be rebuilt now for another input
   than the one that's named, which only "will keep being rebuilt".
 - Every future date that matters is a root, even below another, since each has to be mended. An input's
-  date doesn't matter if it's only order-only and no output links to it, or only feeds phony targets.
+  date doesn't matter if it's only order-only and no output links to it, or only feeds phony targets
+  and unused ones that never appear.
 - A folder is a root if an output directly in it has it as an ordinary input, under any name, whatever
   the times and even if it's missing. An order-only input, a phony target, a plain file or a folder higher
   up doesn't count. It's named once, with the first such output that the lists mention, even as an input.

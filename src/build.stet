@@ -34,7 +34,7 @@ pub fn predict(files: [File], dates: [Time?], now: Time) -> List<Step> {
   require is_ordered(files), dates.size == files.size
   claim result.size == files.size
   claim every id in 0..files.size {
-    has_due_action(files[id], dates[id], result[id].action, result, now)
+    has_due_action(files, files[id], dates[id], result[id].action, result, now)
   }
 
   claim every id in 0..files.size {
@@ -51,23 +51,38 @@ pub fn predict(files: [File], dates: [Time?], now: Time) -> List<Step> {
 
   var steps = List<Step>()
   for id, file in files {
-    action = choose_action(file, dates[id], steps, now)
+    action = choose_action(files, file, dates[id], steps, now)
     steps.push(Step { action, stamp: stamp_after(files, id, dates[id], action, steps) })
   }
 
   steps
 }
 
-fn choose_action(file: File, date: Time?, steps: [Step], now: Time) -> Action {
+fn choose_action(files: [File], file: File, date: Time?, steps: [Step], now: Time) -> Action {
   if (first_unavailable(file.inputs, steps) else first_unavailable(file.order_only, steps))
       is some(input) {
     return :blocked_by(input)
   }
 
   if not file.is_output() { return :left_alone }
+  if date is none and is_never_written(files, file, steps) { return :left_alone }
+
   own_time = date else return :created
   culprit = file.inputs.first_where(input => steps[input].stamp.outdates(own_time, now))
   if culprit is some(input) { :rebuilt_for(input) } else { :left_alone }
+}
+
+// A recipe that does nothing can't make its target. But an input's recipe may, if it runs, as with
+// `parse.h: parse.c ;`.
+fn is_never_written(files: [File], file: File, steps: [Step]) -> Bool {
+  file.role is :output
+    and file.recipe is :idle
+    and not file.inputs.any(input => is_run(files[input], steps[input]))
+    and not file.order_only.any(input => is_run(files[input], steps[input]))
+}
+
+fn is_run(file: File, step: Step) -> Bool {
+  step.is_rebuilt() or (file.role is :phony and file.recipe is :command)
 }
 
 fn first_unavailable(inputs: [Id], steps: [Step]) -> Id? {
@@ -118,20 +133,32 @@ spec fn lacks_source(files: [File], dates: [Time?], id: Int) -> Bool {
 }
 
 // A file is blocked just if it needs one that can't be made. Otherwise an output is remade just if
-// it's missing or out of date.
-spec fn has_due_action(file: File, date: Time?, action: Action, steps: [Step], now: Time) -> Bool {
+// it's out of date, or is missing and some recipe could write it.
+spec fn has_due_action(
+  files: [File],
+  file: File,
+  date: Time?,
+  action: Action,
+  steps: [Step],
+  now: Time,
+) -> Bool {
   can_start = (every input in file.inputs { is_available(steps, input) })
     and (every input in file.order_only { is_available(steps, input) })
   has_recipe = file.role is :output | :link(_)
+  has_no_writer = file.role is :output
+    and file.recipe is :idle
+    and (every input in file.inputs { runs_nothing(files, steps, input) })
+    and (every input in file.order_only { runs_nothing(files, steps, input) })
 
   match action {
     :blocked_by(input) =>
       (file.inputs.has(input) or file.order_only.has(input)) and not is_available(steps, input)
-    :created => can_start and has_recipe and date is none
+    :created => can_start and has_recipe and date is none and not has_no_writer
     :rebuilt_for(input) =>
       can_start and has_recipe and file.inputs.has(input) and is_newer(steps, input, date, now)
     :left_alone => can_start
       and (not has_recipe
+        or (date is none and has_no_writer)
         or (date is not none
           and every input in file.inputs { not is_newer(steps, input, date, now) }))
   }
@@ -151,6 +178,12 @@ spec fn has_true_stamp(files: [File], file: File, date: Time?, step: Step, steps
     :absent => not is_lost and not is_written and (date is none or file.role is :phony)
     :dated(time) => not is_lost and not is_written and date == time and file.role is not :phony
   }
+}
+
+spec fn runs_nothing(files: [File], steps: [Step], input: Id) -> Bool {
+  input < min(files.size, steps.size)
+    and steps[input].action is :left_alone | :blocked_by(_)
+    and (files[input].role is not :phony or files[input].recipe is not :command)
 }
 
 spec fn is_available(steps: [Step], input: Id) -> Bool {

@@ -2,7 +2,7 @@
 part loose_links
 
 import graph { Graph }
-import ./depfile { Depfile }
+import ./depfile { Depfile, Recipe }
 import ./disk { Sighting }
 import ./project { Circular, File, Id, OwnFolder, Project, Role }
 import ./times
@@ -11,6 +11,7 @@ import ./times
 data Entry {
   name: Text,
   role: Role = :source,
+  recipe: Recipe = :unstated,
   inputs: List<Size> = [],
   order_only: List<Size> = [],
   is_listed: Bool = true,
@@ -29,11 +30,12 @@ pub fn Catalog.add(edit self, list: Depfile) {
     targets = @number(rule.targets)
     inputs = @number(rule.inputs)
     order_only = @number(rule.order_only)
-    is_empty = inputs.is_empty() and order_only.is_empty() and not rule.has_command
+    is_empty = inputs.is_empty() and order_only.is_empty() and rule.recipe is not :command
     for target in targets {
       edit entry = @entries[target]
       entry.inputs.extend(inputs)
       entry.order_only.extend(order_only)
+      entry.recipe = entry.recipe.plus(rule.recipe)
       if entry.role is :source | :placeholder {
         entry.role = if is_empty { :placeholder } else { :output }
       }
@@ -88,6 +90,7 @@ pub fn Catalog.project(take self, take sightings: List<Sighting>) -> Project {
       name: entry.name,
       role: entry.role,
       status: sighting.status,
+      recipe: entry.recipe,
       inputs,
       order_only,
       leads_to,
@@ -115,7 +118,7 @@ fn needs(entries: [Entry], chosen: [Int]) -> Graph {
   })
 }
 
-// Moves the inputs of each name to the one that's chosen for its file. It leaves out an input
+// Moves the rules of each name to the one that's chosen for its file. It leaves out an input
 // that's another name for that same file.
 fn Catalog.joined(self, chosen: [Int]) -> List<Entry> {
   var joined =
@@ -123,6 +126,7 @@ fn Catalog.joined(self, chosen: [Int]) -> List<Entry> {
   for position, entry in @entries {
     file = chosen[position]
     edit whole = joined[file]
+    whole.recipe = whole.recipe.plus(entry.recipe)
     whole.inputs.append(entry.inputs.filter(input => input == position or chosen[input] != file))
     whole.order_only.append(
       entry.order_only.filter(input => input == position or chosen[input] != file)

@@ -31,6 +31,18 @@ test "rules for one output add up, across lists" {
   expect made.files.map(file => file.role) == [:source, :placeholder, :output, :output, :phony]
 }
 
+test "a target's recipe is idle if some rule gives it one, under any name, and none has a command" {
+  recipes: List<(Text, Recipe)> = [("", :unstated), (";", :idle), ("; cc", :command)]
+  (one, other) = (recipes[each(0..3)], recipes[each(0..3)])
+  name = each("a", "alias")
+  made = project_of(["a: b {one.0}", "{name}: {other.0}"], [("alias", "a")], exists: false)
+
+  // That makes the link an output of its own.
+  if name == "alias" and other.1 is :command { return }
+
+  expect made.named("a").recipe == Recipe.all[max(Int(one.1), Int(other.1))]
+}
+
 test "the dependency that closes a circle is set aside" {
   made = project_of(["a: b\nb: a b"])
   expect made.inputs_of("a") == ["b"] and made.inputs_of("b").is_empty()

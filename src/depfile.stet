@@ -2,11 +2,24 @@
 // take make itself to understand is refused, since a misread list gives a confident wrong answer.
 import system
 
+pub type Recipe =
+  | unstated  // There's none in the lists, as in those that compilers write.
+  | idle      // There is one, but it does nothing.
+  | command   // It has a line that could write a file.
+
+// What two lines of a recipe come to, or the recipes of two rules for one target.
+pub table Recipe.plus(self, other: Recipe) -> Recipe {
+  :command  | _         => :command
+  _         | :command  => :command
+  :unstated | :unstated => :unstated
+  _         | _         => :idle
+}
+
 pub data Rule {
   targets: List<Text>,
   inputs: List<Text> = [],
   order_only: List<Text> = [],
-  has_command: Bool = false,  // Its recipe has a line that could write a file.
+  recipe: Recipe = :unstated,
 }
 
 pub data Depfile { rules: List<Rule> = [], phony: List<Text> = [] }
@@ -97,7 +110,8 @@ fn logical_lines(contents: [u8]) -> List<(Int, List<u8>)> {
 
 fn add_line(edit rules: List<Rule>, line: [u8]) {
   if line.starts_with("\t") and not rules.is_empty() {
-    if is_command(line) { rules[rules.size - 1].has_command = true }
+    edit rule = rules[rules.size - 1]
+    rule.recipe = rule.recipe.plus(read_recipe(line))
     return
   }
 
@@ -126,7 +140,7 @@ fn parse_rule(line: [u8]) -> Rule {
   match line.get(at) {
     some(':') => fail Problem.second_colon
     some('|' | '&') => fail Problem.not_a_rule
-    some(';') => rule.has_command = is_command(line[at + 1..])
+    some(';') => rule.recipe = read_recipe(line[at + 1..])
     else => {}
   }
 
@@ -139,10 +153,10 @@ fn parse_rule(line: [u8]) -> Rule {
   rule
 }
 
-// Whether a line of a recipe does anything. That of `FORCE: ;` or `FORCE: ; @:` doesn't.
-fn is_command(line: [u8]) -> Bool {
+// Reads one line of a recipe. That of `FORCE: ;` or `FORCE: ; @:` does nothing.
+fn read_recipe(line: [u8]) -> Recipe {
   command = line[line.skip(0, recipe_padding)..].trim_end()
-  not (command is [] | [':'] | ['#', ..] or command == "true".bytes)
+  if command is [] | [':'] | ['#', ..] or command == "true".bytes { :idle } else { :command }
 }
 
 fn check_target(target: Str) {

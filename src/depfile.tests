@@ -12,13 +12,13 @@ test "reads several targets, order-only inputs and comments" {
 
 test "a recipe is noticed, whatever syntax it holds" {
   expect parse(each("a:\n\t$(CC) x=1 \\\nb: c\n", "a: ; $(CC)")).rules
-    == [Rule { targets: ["a"], has_command: true }]
+    == [Rule { targets: ["a"], recipe: :command }]
 }
 
 test "a recipe that does nothing has no command" {
-  (recipe, has_command): (Str, Bool) =
-    each(("", false), ("@:", false), ("# x", false), (": > a", true), ("true; cc", true))
-  expect parse("a:{each(";", "\n\t")}{recipe}").rules == [Rule { targets: ["a"], has_command }]
+  (line, recipe): (Str, Recipe) =
+    each(("", :idle), ("@:", :idle), ("# x", :idle), (": > a", :command), ("true; cc", :command))
+  expect parse("a:{each(";", "\n\t")}{line}").rules == [Rule { targets: ["a"], recipe }]
 }
 
 test "special targets aren't files" {

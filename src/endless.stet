@@ -57,6 +57,7 @@ pub fn repeats(outlook: Forecast) -> Repeats {
 fn repeat(outlook: Forecast, id: Id, pressures: [Finding?]) -> Finding? {
   file = outlook.files[id]
   if not file.is_output() or outlook.first[id].stamp is :unavailable { return none }
+  if outlook.never_appears(id) { return none }
 
   strongest = longest(pressures, file.inputs)
   is_forced = strongest?.root.expiry == :permanent
@@ -129,14 +130,15 @@ fn pressure(outlook: Forecast, id: Id, repeating: Finding?, pressures: [Finding?
   }
 }
 
-// An output that can be made is said to repeat for as long as an input keeps it out of date: until
-// a source's future date, or for as long as another output repeats. Links are left out.
+// An output that's there after the next build, and can be made, is said to repeat for as long as an
+// input keeps it out of date: until a source's future date, or for as long as another output
+// repeats. Links are left out.
 spec fn outlasts_input(outlook: Forecast, found: Repeats, id: Id, input: Id) -> Bool {
   if not input < id < min(outlook.files.size, min(outlook.first.size, outlook.dates_between.size)) {
     return false
   }
 
-  if outlook.files[id].role is not :output or outlook.first[id].stamp is :unavailable {
+  if outlook.files[id].role is not :output or outlook.first[id].stamp is :unavailable | :absent {
     return true
   }
 

@@ -17,7 +17,7 @@ pub type Fault =
   | future_output
   | once_ahead  // Its date has passed, but hid an edit before it did.
   | missing_input
-  | vanished_input  // It's missing, but has an empty rule.
+  | vanished_input  // It's missing, and its rules do nothing.
   | phony_input
   | lagging_link
   | tied_input

@@ -39,6 +39,11 @@ pub fn Forecast.future_root(self, id: Id) -> Root? {
   Root { file: origin, fault, expiry: :at(date) }
 }
 
+// Whether this is a missing output whose recipe does nothing, and that no other recipe may write.
+pub fn Forecast.never_appears(self, id: Id) -> Bool {
+  @files[id].role is :output and @first[id].stamp is :absent
+}
+
 // The root to blame if this file isn't there, and no build will put it there.
 pub fn Forecast.absent_root(self, id: Id) -> Root? {
   is_missing = @files[id].status is none
@@ -46,6 +51,7 @@ pub fn Forecast.absent_root(self, id: Id) -> Root? {
     :phony => :phony_input
     :source if is_missing => :missing_input
     :placeholder if is_missing => :vanished_input
+    :output if @never_appears(id) => :vanished_input
     else => return none
   }
 

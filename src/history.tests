@@ -24,6 +24,7 @@ fn History.new(shape: [File]) -> History {
     ..each,
     role: if each.inputs.is_empty() { :source } else { :output },
     status: none,
+    recipe: :command,
     order_only: if each.inputs.is_empty() { [] } else { each.order_only },
   })
 

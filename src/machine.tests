@@ -1,6 +1,7 @@
 // A plain model of make, which really runs build after build, and random projects to run it on. It
 // calls nothing of the survey's.
 import random
+import ./depfile { Recipe }
 import ./project { File, Id, Role }
 import ./samples { at, file, now }
 import ./times { Time }
@@ -12,6 +13,7 @@ pub data Machine {
   clock: Time = now,
   has_missed_change: List<Bool>,  // An input was written, and the file hasn't been made since.
   failed: Set<Id> = Set(),        // what the last build couldn't make
+  unwritten: Set<Id> = Set(),     // the missing outputs that no recipe has turned out to write
 }
 
 pub fn Machine.new(files: [File]) -> Machine {
@@ -58,6 +60,12 @@ pub fn Machine.make(edit self) -> Set<Id> {
         continue
       }
 
+      if seen[id] is none and @is_unwritten(id, ran) {
+        @unwritten.add(id)
+        @has_missed_change[id] = false  // There's no file to be out of date.
+        continue
+      }
+
       if each.role is :output { @write(id) }
       seen[id] = @stat(id)
       ran.add(id)
@@ -65,6 +73,15 @@ pub fn Machine.make(edit self) -> Set<Id> {
   }
 
   ran
+}
+
+// A target whose own recipe does nothing is written by an input's, if one runs in the first build.
+fn Machine.is_unwritten(self, id: Id, ran: Set<Id>) -> Bool {
+  target = @files[id]
+  has_writer = (target.inputs + target.order_only).any(
+    input => ran.has(input) or (@files[input].role, @files[input].recipe) == (:phony, :command)
+  )
+  @unwritten.has(id) or (target.role is :output and target.recipe is :idle and not has_writer)
 }
 
 pub fn Machine.is_stale(self, id: Id) -> Bool {
@@ -115,6 +132,9 @@ fn random_file(edit rng: random.Rng, earlier: [File]) -> File {
     if rng.below(5) < 2 { made.inputs.push(input) }
     if rng.below(8) == 0 { made.order_only.push(input) }
   }
+
+  made.recipe = Recipe.all[rng.below(Recipe.all.size)]
+  if made.recipe is :idle and rng.below(3) == 0 { made.status = none }
 
   rng.shuffle(edit made.inputs)
   if made.role is :output

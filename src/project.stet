@@ -1,4 +1,5 @@
 // The files of a build: what the lists say of each, and what was found on the disk.
+import ./depfile { Recipe }
 import ./times { Time }
 
 // A file's position in the project's list of files.
@@ -8,7 +9,7 @@ pub type Role =
   | source       // No rule mentions it as a target.
   | placeholder  // Its only rule does nothing, as `gcc -MP` writes, so it may be missing.
   | phony        // It's a name for some work, and never a file.
-  | output       // Its recipe writes it.
+  | output       // Its recipe writes it, unless that's idle (build.stet).
   | link(Id)     // Its recipe makes it a symbolic link to that input, whose time it shares.
 
 pub data Status {
@@ -22,6 +23,7 @@ pub data File {
   name: Text,
   role: Role,
   status: Status?,  // none if the file is missing
+  recipe: Recipe = :unstated,
   inputs: List<Id> = [],
   order_only: List<Id> = [],  // These have to be made first, but their times don't count.
   leads_to: Text? = none,     // where the name ends up, if it's a symbolic link

@@ -252,8 +252,12 @@ fn Line.outlives(self, files: [File], end: Time) -> Bool {
   if @heading.starts_with("REBUILT") { return model.make().has(@file) }
   if @heading == "CAN'T BE BUILT" { return true }
   if files[@file].role is not :output or model.failed.has(@file) { return false }
-  if @heading.starts_with("PERHAPS") { return not rebuilt.has(@file) }
-  if @heading.starts_with("WRONGLY") { return model.is_stale(@file) or not rebuilt.has(@file) }
+
+  // A target that never appears only passes its inputs' problems on, and has no old file to
+  // replace.
+  is_old = not rebuilt.has(@file) and not model.unwritten.has(@file)
+  if @heading.starts_with("PERHAPS") { return is_old }
+  if @heading.starts_with("WRONGLY") { return model.is_stale(@file) or is_old }
 
   var edited = Machine(files)
   edited.clock = end
@@ -282,19 +286,30 @@ test "no problem outlives the expiry that's printed above it, or at its root" (s
   })
 }
 
+// Whether this is an output that's really written, or one that never appears but holds one up.
+fn Facts.is_real_output(self, id: Id) -> Bool {
+  @files[id].is_output() and (not @after_first.unwritten.has(id) or @is_compared(id))
+}
+
+fn Facts.is_compared(self, id: Id) -> Bool {
+  any user in id + 1..@files.size { @files[user].inputs.has(id) and @is_real_output(user) }
+}
+
 // Whether a root is what its heading calls it.
-fn Reading.is_rightly_named(self, root: Line) -> Bool {
+fn Reading.is_rightly_named(self, root: Line, facts: Facts) -> Bool {
   file = @files[root.file]
   is_ahead = is_before(now, file.modified())
   is_blamed = @links.any(line => line.root == root.file)
-  is_compared = @files.any(user => user.is_output() and user.inputs.has(root.file))
+  is_compared = facts.is_compared(root.file)
   match root.heading.cut('.').0 {
     "Inputs dated in the future" => is_ahead and is_compared and not file.is_output()
     "Outputs dated in the future" => is_ahead and file.role is :output
     "Outputs whose future dates have passed, but hid an edit first" =>
       file.role is :output and not is_ahead and is_before(file.status?.changed, file.modified())
-    "Missing inputs whose rules are empty" =>
-      file.role is :placeholder and file.status is none and is_compared
+    "Missing inputs whose rules are empty" => (file.role is :placeholder
+        or facts.after_first.unwritten.has(root.file))
+      and file.status is none
+      and is_compared
     "Missing inputs that no rule makes" => file.role is :source and file.status is none
     "Phony targets that real outputs depend on" => file.role is :phony and is_compared
     "Links that stay older than an input" => file.role is :link(_) and is_blamed
@@ -307,9 +322,10 @@ fn Reading.is_rightly_named(self, root: Line) -> Bool {
 
 test "each root is what it's called, and each future date that's compared is a root" (seed: u32) {
   for_reports(seed, reading => {
-    expect reading.roots.filter(root => not reading.is_rightly_named(root)) == []
+    facts = Facts(reading.files)
+    expect reading.roots.filter(root => not reading.is_rightly_named(root, facts)) == []
     for id, file in reading.files {
-      if not file.is_output() { continue }
+      if not facts.is_real_output(id) { continue }
       for compared in [id] + file.inputs {
         ahead = Machine(reading.files).follow(compared)
         date = reading.files[ahead].modified()

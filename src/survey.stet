@@ -96,9 +96,13 @@ fn section(effect: Effect, files: [File], found: [Finding?]) -> Section {
 // A finding blames only one root. This also finds the ones behind it, which would otherwise come to
 // light one at a time, as each was mended.
 fn evident_roots(outlook: Forecast, surveyed: Project) -> List<Root> {
-  var is_compared = outlook.files.map(file => file.is_output())  // whether a file's time matters
-  for file in outlook.files {
-    if not file.is_output() { continue }
+  // Says whether each file's time matters. A target that never appears does no harm by itself, as
+  // with `all: a.o ;`, so its inputs only matter if it does.
+  var is_compared = List.filled(outlook.files.size, false)
+  for id, file in reverse outlook.files {
+    if not file.is_output() or (outlook.never_appears(id) and not is_compared[id]) { continue }
+
+    is_compared[id] = true
     for input in file.inputs { is_compared[input] = true }
   }
 

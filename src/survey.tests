@@ -230,3 +230,47 @@ test "an input that only repeats once its date has passed isn't said to repeat a
   ])
   expect result.reasons(:repeating_later) == [(2, :input_repeats(1)), (3, :input_will_repeat(2))]
 }
+
+fn idle(name: Str, inputs: [Id]) -> File {
+  File { ..file(name, :output, none, inputs), recipe: :idle }
+}
+
+test "a target that never appears is no trouble unless a real output has it as an ordinary input" {
+  result = survey_of([
+    file("b.h", :source, at(each(-20, 20))),
+    idle("headers", [0]),
+    idle("all", [1]),
+    file("check", :phony, none, [2]),
+    File { ..file("a.o", :output, at(-9)), order_only: [2] },
+  ])
+  expect result.roots.is_empty() and result.routine.is_empty()
+}
+
+test "a target that never appears doesn't write another, and each is a root" {
+  result = survey_of([
+    file("b.h", :source, at(-20)),
+    idle("inner", [0]),
+    idle("outer", [1]),
+    file("a.o", :output, at(-9), [2]),
+  ])
+  expect result.roots.map(root => (root.file, root.fault))
+    == [(2, :vanished_input), (1, :vanished_input)]
+  expect result.reasons(:repeating) == [(3, :input_absent(2))] and result.routine.is_empty()
+}
+
+test "any input whose recipe runs may write such a target, even if it's order-only or phony" {
+  result = survey_of([
+    File { ..file("generate", each(:output, :phony), none), recipe: :command },
+    File { ..idle("parse.h", []), order_only: [0] },
+    file("a.o", :output, at(-9), [1]),
+  ])
+  expect result.roots.is_empty() and result.routine.has((1, :missing))
+}
+
+test "a target that exists is an ordinary output, though its recipe does nothing" {
+  result = survey_of([
+    file("b.h", :source, at(-5)),
+    File { ..file("headers", :output, at(-20), [0]), recipe: :idle },
+  ])
+  expect result.roots.is_empty() and result.routine == [(1, :older_than(0))]
+}
