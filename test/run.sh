@@ -341,3 +341,22 @@ REBUILT BY EVERY BUILD (2)
     a.so.1 (09:00:00.500000000Z) depends on a.c (15:00:00.500000000Z), which is dated in the future
     app (09:00:01.500000000Z) depends on a.so.1, which keeps being rebuilt
 END
+
+begin linked-folder-of-lists
+mkdir build drivers
+ln -s ../drivers build/drv
+ln -s ../drivers "build/$(printf 'a\033c').d"
+ln -s loop build/loop
+echo 'a.o: a.c' > build/a.d
+echo 'b.o: b.c' > drivers/b.d
+dated 09:00:00 a.c
+dated 10:00:00.5 a.o b.o
+dated 13:00:00.5 b.c
+"$PROGRAM" --now 2020-01-08T12:00:00Z build > "$top/out"
+diff -u - "$top/out" <<'END'
+Surveyed 2 files (1 output) at 2020-01-08T12:00:00Z.
+Not searched for lists, since it's a link: build/a�c.d
+Not searched for lists, since it's a link: build/drv
+1 time is rounded to whole seconds.
+No trouble found.
+END
