@@ -19,9 +19,6 @@
 - **Should a change time raise a suspicion?** Here it only counts as proof of a hidden edit. So there's
   no finding for an input that was replaced by an older file, or for the cases under "What it can't
   see" in README.md. Flagging those would also accuse a healthy tree after a copy or a `chmod`.
-- **Should the search for `*.d` files enter a subfolder that's a link?** It doesn't, and doesn't say so.
-  The lists there are left out unless that folder is named too. Entering one could lead into other
-  projects.
 - **Do make's built-in rules apply?** The survey takes it that the lists name every input, as under
   `make -r`. So it doesn't foresee that make could produce a missing a.c from a.y.
 - **In what order does make work?** The lists don't say, and it matters only for links. The survey
@@ -58,6 +55,9 @@ Lists:
 - The dependency that closes a circle is named as a root, and then counts only for what's able to
   hide edits. Circles are entered in the order that the lists give. Make may drop another dependency,
   or none if the circle goes through a second name for a file, and then it rebuilds them forever.
+- A link that isn't searched is named once, by its first path, and in order of bytes. So is one that
+  can't be followed, as for lack of permission, but not one that dangles or loops. If the lists that were
+  read name no outputs, there's no report to name it in.
 - `-C` doesn't apply to the paths of the lists themselves.
 
 Files:

@@ -35,11 +35,28 @@ pub fn Sighting.folder(self) -> Str? {
   if name.is_empty() { none } else if above.is_empty() { "/" } else { above }
 }
 
+// Where the lists have been looked for. The search keeps out of links to folders, since one could
+// lead into another project.
+pub type Search {
+  folders: List<Text>,             // the absolute path of each that was searched
+  links: Map<Text, LinkedFolder>,  // by the absolute path of the link itself
+}
+
+data LinkedFolder { name: Text, place: Text? }
+
+pub fn Search.new() -> Search { Search { folders: [], links: Map() } }
+
 // Passes on the list at `path`, or each *.d file below it if it's a folder.
-pub fn each_list<E>(path: Path, handle: fn(Str, [u8]) fails E) {
+pub fn Search.each_list<E>(edit self, path: Path, handle: fn(Str, [u8]) fails E) {
   if io.stat(path)?.kind != :folder { return handle(path.display(), io.read(path)) }
 
+  folder = real_folder(path)
+  @folders.push(folder)
   for entry in io.walk(path, _ => true) {
+    if entry.stat.kind is :link and linked_folder(entry.path.any_links()) is some(link) {
+      _ = @links.get_or_insert(folder + entry.name, link)
+    }
+
     if not entry.name.ends_with(".d") { continue }
 
     // A pipe could wait forever, and conf.d is no list. A dangling link is read, so that it fails.
@@ -47,6 +64,32 @@ pub fn each_list<E>(path: Path, handle: fn(Str, [u8]) fails E) {
     if io.stat(list)?.kind is none | some(:file) { handle(list.display(), io.read(list)) }
   }
 }
+
+// The names of the links whose folders weren't searched by any other way, in order.
+pub fn Search.links_left_out(self) -> List<Text> {
+  @links.values()
+    .filter(
+      link => not @folders.any(folder => link.place is some(place) and place.starts_with(folder))
+    )
+    .map(link => link.name)
+    .sorted()
+}
+
+// A link that can't be followed, as for lack of permission, may lead to a folder. It has no place.
+fn linked_folder(link: Path) -> LinkedFolder? {
+  place: Text? = {
+    if io.stat(link)?.kind != :folder { return none }
+    some(real_folder(link))
+  } catch e {
+    if e.reason is :invalid { return none }  // It's a loop of links.
+    none
+  }
+
+  LinkedFolder { name: link.display(), place }
+}
+
+// A folder's absolute path, with a final slash.
+fn real_folder(path: Path) -> Text { io.real_path(path).trim_suffix("/") + "/" }
 
 // Examines each name as a build that runs in `folder` would see it.
 pub fn examine(folder: Path, names: [Text]) -> List<Sighting> {

@@ -63,7 +63,16 @@ test "the build's folder has to be one" {
 
 test "a folder is searched for *.d files" {
   for name in ["out/a.d", "out/a.o", "out/conf.d/b.d"] { Fs.files[name] = [] }
-  var found = List<Text>()
-  each_list("out", (name, _) => found.push(name))
+  var found = List<Text>(), search = Search()
+  search.each_list("out", (name, _) => found.push(name))
   expect found == ["out/a.d", "out/conf.d/b.d"]
+}
+
+test "a link that can't be followed is named as left out, and doesn't end the search" {
+  for name in ["out/a.d", "secret/drv/b.d"] { Fs.files[name] = [] }
+  file_details.make_symlink("/here/secret/drv", "out/drv")
+  file_details.chmod("secret", 0)
+  var search = Search()
+  search.each_list("out", (_, _) => {})
+  expect search.links_left_out() == ["out/drv"]
 }

@@ -5,7 +5,7 @@ import system
 import time
 import ./catalog { Catalog }
 import ./depfile
-import ./disk
+import ./disk { Search }
 import ./report { Report }
 import ./survey { Survey }
 import ./times
@@ -44,11 +44,11 @@ fn add_list(edit rules: Catalog, name: Str, contents: [u8]) {
   rules.add(list)
 }
 
-fn read_lists(lists: Lists) -> Catalog {
+fn read_lists(lists: Lists, edit search: Search) -> Catalog {
   var rules = Catalog()
   for list in lists {
     if list.path() is some(path) {
-      disk.each_list(path, (name, contents) => add_list(edit rules, name, contents))
+      search.each_list(path, (name, contents) => add_list(edit rules, name, contents))
     } else {
       add_list(edit rules, "standard input", io.read_stdin())
     }
@@ -60,7 +60,8 @@ fn read_lists(lists: Lists) -> Catalog {
 }
 
 fn run(options: Options) -> u8 {
-  rules = read_lists(options.lists)
+  var search = Search()
+  rules = read_lists(options.lists, edit search)
   folder: Path = if options.directory is some(given) { given.path() } else { "." }
   project = rules.project(disk.examine(folder, rules.names()))
 
@@ -71,7 +72,7 @@ fn run(options: Options) -> u8 {
   found = Survey(project, now)
   wording = Report { files: project.files, now }
   io.with_stdout(print => {
-    print(wording.summary(found, names_all: options.roots))
+    print(wording.summary(found, names_all: options.roots, unsearched: search.links_left_out()))
     if not options.roots { print(wording.chains(found)) }
   })
 

@@ -35,11 +35,15 @@ table effect_heading(effect: Effect) -> Str {
 
 // A tree that was built by a fast clock has thousands of roots, so unless `names_all` is set, this
 // names the first few of each kind and sums up the rest.
-pub fn Report.summary(self, found: Survey, names_all: Bool) -> Text {
+pub fn Report.summary(self, found: Survey, names_all: Bool, unsearched: [Text] = []) -> Text {
   outputs = @files.count(file => file.is_output()).with_noun("output", "outputs")
   total =
     @files.count(file => file.is_listed and file.role is not :phony).with_noun("file", "files")
   var text = "Surveyed {total} ({outputs}) at {times.show(@now)}.\n"
+  for link in unsearched {
+    text.add("Not searched for lists, since it's a link: {printf.replace_control_chars(link)}\n")
+  }
+
   rounded = @files.count(
     file => file.is_listed and file.modified() is some(date) and times.is_rounded(date)
   )
