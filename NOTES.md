@@ -1,41 +1,30 @@
 # Notes
 
 ## Open questions
-- **Which build tool?** SPEC.md names none. The survey reads make's rule syntax, as `gcc -MD`
-  writes it, and predicts what GNU `make -k` would do if it were asked for every output. So a missing
-  input that no rule mentions stops its outputs from being built, where ninja would rebuild them.
-- **Does every recipe write its output?** A dependency list doesn't say. The survey takes it that
-  each does, at this machine's time. A target such as `all` has to be declared `.PHONY`, or it counts
-  as a missing output that is built once. Nor is a recipe taken to write any other file, even with `&:`.
-  So these rebuild forever under make, yet get "No trouble found". Should any of them be a root?
-  - A hard link to one input that's older than another.
-- **Is every tie trouble?** Here each is, since times can't show which came first. But a healthy build
-  has ties too, from `cp -p` or from two quick recipes in one tick of the kernel's clock. It then exits
-  with 1, and rebuilding doesn't help. Leaving those out would miss the edits that a `touch *` hides.
-- **Is a second name for an output trouble?** Here it isn't: gen.h and src/../gen.h are one file. Make
-  takes them for two. So it may never apply the rule that's written for one of them, or may use the
-  output before it's rebuilt. And where the output exists but can't be remade, the survey says that its
-  users can't be built, though make builds them from the old file.
-- **Should a change time raise a suspicion?** Here it only counts as proof of a hidden edit. So there's
-  no finding for an input that was replaced by an older file, or for the cases under "What it can't
-  see" in README.md. Flagging those would also accuse a healthy tree after a copy or a `chmod`.
-- **Do make's built-in rules apply?** The survey takes it that the lists name every input, as under
-  `make -r`. So it doesn't foresee that make could produce a missing a.c from a.y.
-- **In what order does make work?** The lists don't say, and it matters only for links. The survey
-  takes it that make looks at a link before it rebuilds the link's target (else it may skip the
-  link's recipe), rebuilds that target after the link's other inputs, and builds an output before
-  anything that uses it by another name.
+None.
 
 ## Rules that must always hold
 1. Nothing of mine is built, written or touched.
 2. Every rebuild that's predicted comes with a chain of real times, or a missing file.
-3. No rebuild is overlooked, and a healthy build is never accused, apart from the open questions above.
+3. No rebuild is overlooked, and a healthy build is never accused, for every build that fits the
+   assumptions below.
 4. An output dated in the future is reported as able to hide edits, and so is everything made from it.
 5. I'm never told that a problem expires sooner than it does.
 6. Every problem is traced to a file that the report names as a root.
 7. A list that can't be understood, or a file that can't be examined, is never guessed at.
 
 ## Other rules
+Assumptions:
+- The tool is GNU `make -k`, without built-in rules, and it's asked for every output. So the lists name
+  every input, and a missing one that no rule mentions stops its outputs from being built.
+- Make looks at a link before it rebuilds the link's target, rebuilds that target after the link's other
+  inputs, and builds an output before anything that uses it by another name.
+- A recipe writes its output, at this machine's time, and nothing else, even with `&:`. The exceptions
+  are the rules below on links, on recipes that do nothing, and on an output's own folder.
+- Every tie is trouble, even one from `cp -p` or from two recipes in one tick of the kernel's clock.
+- Two names for a file are one file, and a second name isn't trouble. Hard links are separate files.
+- A change time is only ever proof of a hidden edit, and never raises a suspicion.
+
 Lists:
 - They may have continued lines, comments, make's escapes, several targets, order-only inputs,
   recipes and `.PHONY`. Rules for one target add up, across lists.
@@ -49,15 +38,16 @@ Lists:
   depends on it is rebuilt forever, as is what depends on a phony target. A line of a recipe is a
   command unless it's blank, a comment, `:` or `true`, and nothing more is read from it.
 - A missing output never appears if it's given a recipe, after `;` or a tab, and no rule gives it a
-  command. It's then reported like a missing `FORCE: ;`, and only if a real output waits on it, but counts
-  among the outputs. This leaves out one that can't be built, and one with an input whose recipe the next
-  build runs. That input may be order-only, or a phony target that has a command.
+  command. It's then reported like a missing `FORCE: ;`, but counts among the outputs. So it's only a root
+  if a real output depends on it, directly or through others like it. This leaves out one that can't be
+  built, and one with an input whose recipe the next build runs. That input may be order-only, or a phony
+  target that has a command.
 - The dependency that closes a circle is named as a root, and then counts only for what's able to
   hide edits. Circles are entered in the order that the lists give. Make may drop another dependency,
   or none if the circle goes through a second name for a file, and then it rebuilds them forever.
-- A link that isn't searched is named once, by its first path, and in order of bytes. So is one that
-  can't be followed, as for lack of permission, but not one that dangles or loops. If the lists that were
-  read name no outputs, there's no report to name it in.
+- A link to a folder that isn't searched is named once, by its first path, and the names are sorted by
+  their bytes. A link that can't be followed, as for lack of permission, is named too, but not one that
+  dangles or loops. If the lists that were read name no outputs, there's no report to name them in.
 - `-C` doesn't apply to the paths of the lists themselves.
 
 Files:
