@@ -1,22 +1,29 @@
 # Notes
 
 ## Open questions
-None.
+1. Should a missing intermediate file without a recipe be passed over too? Under a bare `.SECONDARY:`, make
+   doesn't miss a `FORCE` that isn't phony, or a deleted header with an empty rule. The ticket calls such
+   a file ordinary, so it's named as a root, though make rebuilds nothing for it.
+2. Should a file be passed over if one of its users is about to be rebuilt? Make then makes it after all,
+   and may rebuild its other users for that. The ticket passes it over, so those aren't listed.
 
 ## Rules that must always hold
 1. Nothing of mine is built, written or touched.
 2. Every rebuild that's predicted comes with a chain of real times, or a missing file.
 3. No rebuild is overlooked, and a healthy build is never accused, for every build that fits the
-   assumptions below.
+   assumptions below. With a database, that's for make's goals, and apart from the files passed over.
 4. An output dated in the future is reported as able to hide edits, and so is everything made from it.
 5. I'm never told that a problem expires sooner than it does.
 6. Every problem is traced to a file that the report names as a root.
 7. A list that can't be understood, or a file that can't be examined, is never guessed at.
+8. A database is never surveyed in part. Unless it's refused, no dependency that the goals need is lost,
+   and none is invented.
 
 ## Other rules
 Assumptions:
-- The tool is GNU `make -k`, without built-in rules, and it's asked for every output. So the lists name
-  every input, and a missing one that no rule mentions stops its outputs from being built.
+- The tool is GNU `make -k`. With lists, it has no built-in rules, and it's asked for every output. So the
+  lists name every input, and a missing one that no rule mentions stops its outputs from being built.
+- With a database, make is asked for the same goals, and applies the same rules, as when it printed it.
 - Make looks at a link before it rebuilds the link's target, rebuilds that target after the link's other
   inputs, and builds an output before anything that uses it by another name.
 - A recipe writes its output, at this machine's time, and nothing else, even with `&:`. The exceptions
@@ -49,6 +56,27 @@ Lists:
   their bytes. A link that can't be followed, as for lack of permission, is named too, but not one that
   dangles or loops. If the lists that were read name no outputs, there's no report to name them in.
 - `-C` doesn't apply to the paths of the lists themselves.
+
+Databases (`--make`):
+- Only the last is read. One that's the value of a variable isn't counted. If make's banner follows the
+  last one in English, there's a later one that's cut short or in another language, and the text is refused.
+- The goals are MAKECMDGOALS, or else .DEFAULT_GOAL. In these and CURDIR, `$(NAME)` is expanded, and
+  anything harder is refused. Goals that need no outputs are still surveyed.
+- The survey covers the goals, then each makefile that has a command, and all that they need, in the order
+  that make reaches them. That includes a missing makefile that make tried to remake. Nothing else is
+  counted or refused, unless the text itself can't be understood, as with a name that holds a newline.
+- A needed file is refused if it has a `::` rule or a space in its name, is an archive member or a
+  `.LOW_RESOLUTION_TIME` file, or make stopped before it had looked at the file and chosen its rule.
+- Variables are never rules. Names have no escapes, and none of the refusals for lists applies to them.
+- Phony targets, order-only inputs, recipes that do nothing and links mean what they do in a list.
+- A target also has the inputs of the others that its recipe makes, by `&:` or by a pattern, as in make.
+- A missing target without a recipe is treated as if its recipe did nothing. One that exists isn't an
+  output, and its inputs are only order-only.
+- A missing intermediate file that has a recipe is passed over if each of its users exists or is passed
+  over too. It isn't counted or listed, and its users take its inputs, which are order-only if either
+  dependency was. A goal, a makefile or a phony target is never passed over, and a phony user doesn't exist.
+- A file that make found through VPATH is surveyed where it was found. But if the next build remakes it,
+  it counts as missing from the build's own folder, since make writes it there.
 
 Files:
 - Links are followed. A dangling link, a loop of links or a name that's too long counts as missing.
