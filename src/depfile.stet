@@ -154,7 +154,7 @@ fn parse_rule(line: [u8]) -> Rule {
 }
 
 // Reads one line of a recipe. That of `FORCE: ;` or `FORCE: ; @:` does nothing.
-fn read_recipe(line: [u8]) -> Recipe {
+pub fn read_recipe(line: [u8]) -> Recipe {
   command = line[line.skip(0, recipe_padding)..].trim_end()
   if command is [] | [':'] | ['#', ..] or command == "true".bytes { :idle } else { :command }
 }
