@@ -229,13 +229,17 @@ fn is_unclear_escape(rest: [u8]) -> Bool {
 }
 
 // Make takes ./a and a to be one name.
-fn file_name(word: [u8]) -> Text {
+pub fn without_dot_slash(word: [u8]) -> [u8] {
   var start = 0
   while word[start..].starts_with("./") and word.skip(start + 1, "/") < word.size {
     start = word.skip(start + 1, "/")
   }
 
-  name = word[start..]
+  word[start..]
+}
+
+fn file_name(word: [u8]) -> Text {
+  name = without_dot_slash(word)
   if name.starts_with("~") { fail Problem.pattern }
   if name.starts_with("-l") { fail Problem.library }
 

@@ -1,0 +1,196 @@
+// Picks out of make's database the files that its goals need, or says why they can't all be known.
+import ./database { Database, Entry }
+import ./depfile
+import ./needs { Need, Needs }
+
+pub type Problem =
+  | no_goal
+  | unreached(Text)
+  | double_colon(Text)
+  | spaced(Text)
+  | archive_member(Text)
+  | low_resolution(Text)
+  | repeated(Text)
+
+pub fn Problem.message(self) -> Text {
+  match self {
+    :no_goal => "the database has no goal"
+    :unreached(name) =>
+      "make stopped before it reached {name}. Run it with -k, as in `LC_ALL=C make -pqk`"
+    :double_colon(name) => "{name} has a :: rule, which isn't supported"
+    :spaced(name) => "\"{name}\" has a space in its name, which isn't supported"
+    :archive_member(name) => "{name} is an archive member, which isn't supported"
+    :low_resolution(name) => "{name} is a .LOW_RESOLUTION_TIME file, which isn't supported"
+    :repeated(name) => "the database has more than one entry for {name}"
+  }
+}
+
+pub fn needed(printed: Database) -> Needs {
+  index = Index(printed)
+  goals = goals_of(printed)
+  index.check_spaces(goals.map(goal => goal[..]))
+
+  var walk = Walk { numbers: List.filled(printed.entries.size, none) }
+  for goal in goals { walk.start(index, index.find(goal)) }
+
+  Needs { goals, files: walk.finish() }
+}
+
+fn goals_of(printed: Database) -> List<Text> {
+  for variable in ["MAKECMDGOALS", ".DEFAULT_GOAL"] {
+    value = printed.value(variable)
+    goals: List<Text> = value.words().map(word => depfile.without_dot_slash(word).utf8_lossy())
+    if not goals.is_empty() { return goals }
+  }
+
+  fail Problem.no_goal
+}
+
+// Whether make has got as far as choosing a rule for a file. It never finishes with an intermediate
+// file that it doesn't miss. A phony target is called missing from the start.
+fn is_looked_at(entry: Entry) -> Bool {
+  entry.is_updated
+    or (not entry.is_phony
+      and entry.seen is not :unchecked
+      and (entry.is_searched or entry.recipe is not :unstated))
+}
+
+// This is make's own test, by which a(b) is one, but (b) and a() aren't.
+fn is_archive_member(name: Str) -> Bool {
+  name.ends_with(")") and name.find('(') is some(open) and 0 < open < name.size - 2
+}
+
+// The database's entries, by name.
+type Index {
+  entries: [Entry],
+  positions: Map<Str, Size> = Map(),
+  repeated: Set<Str> = Set(),
+  spaced: Map<Str, List<Size>> = Map(),  // those with a space in their names, by their first words
+  low_resolution: Set<Str> = Set(),
+  keeps_going: Bool,
+}
+
+fn Index.new(printed: Database) -> Index {
+  keeps_going = printed.printed_value("MAKEFLAGS").cut(' ').0.has('k')
+  var index = Index { entries: printed.entries, keeps_going }
+  for position, entry in printed.entries {
+    edit kept = index.positions.get_or_insert(entry.name, position)
+    if kept != position and is_looked_at(entry) {
+      if is_looked_at(printed.entries[kept]) { index.repeated.add(entry.name) }
+      kept = position
+    }
+
+    if entry.name.cut(' ') is (first, some(_)) {
+      index.spaced.get_or_insert(first, []).push(position)
+    }
+
+    if entry.name == ".LOW_RESOLUTION_TIME" {
+      index.low_resolution = Set.of(entry.inputs.split(' ').list())
+    }
+  }
+
+  index
+}
+
+fn Index.find(self, name: Str) -> Size {
+  if @positions.get(name) is some(position) { return position }
+  if @positions.has("{name}:") { fail Problem.double_colon(name) }
+  fail Problem.unreached(name)
+}
+
+// A name with a space looks like several, each of which may be a file too. But it can only be meant
+// here if make looked at it, or might have stopped first.
+fn Index.check_spaces(self, words: [Str]) {
+  if @spaced.is_empty() { return }
+
+  for at, word in words {
+    for position in @spaced.get(word) else continue {
+      entry = @entries[position]
+      parts = entry.name.split(' ').list()
+      is_possible =
+        is_looked_at(entry) or not @keeps_going or not parts.all(each => @positions.has(each))
+      if is_possible and words[at..].first_items(parts.size) == parts {
+        fail Problem.spaced(entry.name)
+      }
+    }
+  }
+}
+
+// Adds the inputs that are printed for an entry, as positions.
+fn Index.add_inputs(self, entry: Entry, edit need: Need) {
+  if entry.inputs == "" { return }
+
+  words = entry.inputs.split(' ').list()
+  @check_spaces(words)
+  var is_order_only = false
+  for word in words {
+    if word == "|" and not is_order_only {
+      is_order_only = true
+      continue
+    }
+
+    input = @find(word)
+    if is_order_only { need.order_only.push(input) } else { need.inputs.push(input) }
+  }
+}
+
+// A needed file, whose inputs are still positions in the database.
+fn Index.need(self, position: Size) -> Need {
+  entry = @entries[position]
+  if entry.name.has(' ') { fail Problem.spaced(entry.name) }
+  if is_archive_member(entry.name) { fail Problem.archive_member(entry.name) }
+  if @low_resolution.has(entry.name) { fail Problem.low_resolution(entry.name) }
+  if @repeated.has(entry.name) { fail Problem.repeated(entry.name) }
+  if not @is_reached(entry) { fail Problem.unreached(entry.name) }
+
+  var need = Need {
+    name: entry.name,
+    recipe: entry.recipe,
+    is_target: entry.is_target,
+    is_phony: entry.is_phony,
+    is_intermediate: entry.is_intermediate,
+  }
+
+  @add_inputs(entry, edit need)
+  need
+}
+
+// Make was at work on a phony target if it stopped in one of its inputs.
+fn Index.is_reached(self, entry: Entry) -> Bool {
+  is_looked_at(entry)
+    or (entry.is_phony
+      and entry.inputs.split(' ')
+        .any(name => @positions.get(name) is some(input) and not @entries[input].is_updated))
+}
+
+// The files that are needed so far, in the order that make reaches them.
+data Walk {
+  numbers: List<Size?>,  // each entry's place among the files, if it's needed
+  files: List<Need> = [],
+}
+
+fn Walk.start(edit self, index: Index, goal: Size) {
+  var pending: List<Size> = [goal]
+  while pending.pop() is some(position) {
+    if @numbers[position] is not none { continue }
+
+    need = index.need(position)
+    pending.append((need.inputs + need.order_only).reversed())
+    @numbers[position] = @files.size
+    @files.push(need)
+  }
+
+  @files[@number(goal)].is_goal = true
+}
+
+fn Walk.number(self, position: Size) -> Size {
+  @numbers[position] else panic("the walk leaves out no input")
+}
+
+fn Walk.finish(self) -> List<Need> {
+  @files.map(need => Need {
+    ..need,
+    inputs: need.inputs.map(input => @number(input)),
+    order_only: need.order_only.map(input => @number(input)),
+  })
+}

@@ -1,0 +1,83 @@
+import ./printed { for_goal, intermediate, phony, rule, source }
+
+// The rules of the needed files, in order.
+fn rules_in(text: Str) -> List<Text> {
+  files = needed(database.parse(text)).files
+  files.map(need => {
+    order_only = if need.order_only.is_empty() { "" } else { " |" }
+    "{need.name}:{names(files, need.inputs)}{order_only}{names(files, need.order_only)}"
+  })
+}
+
+fn names(files: [Need], ids: [Size]) -> Text { ids.map(id => " {files[id].name}").join("") }
+
+test "the goals are those on make's command line, or else its default" {
+  entries = [rule("a: c"), rule("b: | d c"), source("c"), source("d")]
+  asked = printed.database([".DEFAULT_GOAL := a", "MAKECMDGOALS := b a"], entries)
+  expect needed(database.parse(asked)).goals == ["b", "a"]
+  expect rules_in(asked) == ["b: | d c", "d:", "c:", "a: c"]
+  expect rules_in(for_goal(each("a", "./a"), entries)) == ["a: c", "c:"]
+  expect rules_in(for_goal("", entries)) fails Problem.no_goal
+}
+
+test "a file that can't be surveyed is refused just if it's needed" {
+  odd = [
+    rule("clean::"),
+    rule("clean:: c"),
+    source("my board.h"),
+    rule("lib.a(a.o):"),
+    source("coarse"),
+    rule(".LOW_RESOLUTION_TIME: coarse").unreached(),
+    rule("old.o: deleted.c").unreached(),
+    source("new.o").unreached(),
+    phony("docs:").unreached(),
+    rule("twice:"),
+    rule("twice: c"),
+    source("c"),
+  ]
+  expect rules_in(for_goal("a", odd + [rule("a: c")])) == ["a: c", "c:"]
+
+  (name, problem): (Str, Problem) = each(
+    ("clean", :double_colon("clean")),
+    ("my board.h", :spaced("my board.h")),
+    ("lib.a(a.o)", :archive_member("lib.a(a.o)")),
+    ("coarse", :low_resolution("coarse")),
+    ("old.o", :unreached("old.o")),
+    ("new.o", :unreached("new.o")),
+    ("docs", :unreached("docs")),
+    ("unknown", :unreached("unknown")),
+    ("twice", :repeated("twice")),
+  )
+  text = each(
+    for_goal(name, odd),
+    for_goal("a", odd + [rule("a: c {name}")]),
+    for_goal("a", odd + [rule("a: | {name} c")]),
+  )
+  expect refusal(text) == problem
+}
+
+fn refusal(text: Str) -> Problem? {
+  _ = rules_in(text) catch Problem(problem) { return problem }
+  none
+}
+
+test "a name that only looks odd is plain" {
+  name = each("x:", "(x)", "x()", "x)")
+  expect rules_in(for_goal("a", [rule("a: {name}"), source(name)])) == ["a: {name}", "{name}:"]
+}
+
+test "a name with a space isn't taken for two files of those names" {
+  parts = [rule("a: my board.h"), source("my"), source("board.h")]
+  expect refusal(for_goal("a", parts + [source("my board.h")])) == :spaced("my board.h")
+
+  // Had make needed it, it would have looked at it, unless it stopped.
+  unused = for_goal("a", parts + [source("my board.h").unreached()])
+  expect rules_in(unused) == ["a: my board.h", "my:", "board.h:"]
+  expect refusal(unused.replace("= kpq", "= pq")) == :spaced("my board.h")
+}
+
+test "a file was reached if make chose its rule, though it never finished with it" {
+  entries = [phony("all: a"), rule("a: b gone"), intermediate("b:"), source("gone")]
+  stopped = entries.map(entry => printed.Entry { ..entry, is_updated: false })
+  expect rules_in(for_goal("all", stopped)) == ["all: a", "a: b gone", "b:", "gone:"]
+}
