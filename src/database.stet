@@ -17,6 +17,7 @@ pub data Entry {
   is_intermediate: Bool = false,
   is_searched: Bool = false,  // Make has looked for an implicit rule.
   is_updated: Bool = false,   // Make has finished with it, even if it failed.
+  is_put_off: Bool = false,   // Only -q kept make from updating it, or something that it needs.
 }
 
 pub data Variable { name: Str, value: Text }
@@ -211,6 +212,7 @@ fn Entry.add_note(edit self, line: Str) {
     "Implicit rule search has been done." => @is_searched = true
     "File is an intermediate prerequisite." => @is_intermediate = true
     "File has been updated." => @is_updated = true
+    "Needs to be updated (-q is set)." => @is_put_off = true
     "File does not exist." => @seen = :missing
     else => {
       if note.starts_with("Last modified ") or note == "File is very old." { @seen = :found }

@@ -33,6 +33,16 @@ pub fn needed(printed: Database) -> Needs {
   var walk = Walk { numbers: List.filled(printed.entries.size, none) }
   for goal in goals { walk.start(index, index.find(goal)) }
 
+  makefiles = listed_makefiles(index, printed.value("MAKEFILE_LIST"))
+  for makefile in makefiles { walk.start(index, makefile) }
+
+  missing = missing_makefiles(index, walk)
+  for makefile in missing {
+    if not printed.entries[makefile].also_makes.any(name => walk.has(index, name)) {
+      walk.start(index, makefile)
+    }
+  }
+
   Needs { goals, files: walk.finish() }
 }
 
@@ -44,6 +54,42 @@ fn goals_of(printed: Database) -> List<Text> {
   }
 
   fail Problem.no_goal
+}
+
+// Those of the makefiles that were read that have a command to remake them, in order.
+fn listed_makefiles(index: Index, list: Str) -> List<Size> {
+  for entry in index.entries {
+    if entry.recipe is :command and entry.name.has(' ') and " {list} ".contains(" {entry.name} ") {
+      fail Problem.spaced(entry.name)
+    }
+  }
+
+  var found = List<Size>()
+  for name in list.words() {
+    position = index.positions.get(name) else index.positions.get("{name}:") else continue
+    if index.entries[position].recipe is :command { found.push(index.find(name)) }
+  }
+
+  found
+}
+
+// MAKEFILE_LIST leaves out a makefile that's missing. But make only looks at a file for the sake of
+// a goal, a makefile or another file that needs it, and -q doesn't apply to a makefile.
+fn missing_makefiles(index: Index, walk: Walk) -> List<Size> {
+  var inputs = Set<Str>(), tried = List<Size>()
+  for position, entry in index.entries {
+    if walk.numbers[position] is not none or not is_looked_at(entry) { continue }
+
+    inputs.extend(entry.inputs.split(' ').list())
+    if entry.is_updated
+        and not entry.is_put_off
+        and entry.seen is :missing
+        and entry.recipe is :command {
+      tried.push(position)
+    }
+  }
+
+  tried.filter(position => not inputs.has(index.entries[position].name))
 }
 
 // Whether make has got as far as choosing a rule for a file. It never finishes with an intermediate
@@ -66,6 +112,7 @@ type Index {
   positions: Map<Str, Size> = Map(),
   repeated: Set<Str> = Set(),
   spaced: Map<Str, List<Size>> = Map(),  // those with a space in their names, by their first words
+  makers: Map<Str, Size> = Map(),        // for a name, another target whose recipe makes it
   low_resolution: Set<Str> = Set(),
   keeps_going: Bool,
 }
@@ -84,6 +131,7 @@ fn Index.new(printed: Database) -> Index {
       index.spaced.get_or_insert(first, []).push(position)
     }
 
+    for name in entry.also_makes { index.makers[name] = position }
     if entry.name == ".LOW_RESOLUTION_TIME" {
       index.low_resolution = Set.of(entry.inputs.split(' ').list())
     }
@@ -116,22 +164,14 @@ fn Index.check_spaces(self, words: [Str]) {
   }
 }
 
-// Adds the inputs that are printed for an entry, as positions.
-fn Index.add_inputs(self, entry: Entry, edit need: Need) {
-  if entry.inputs == "" { return }
+// The positions of the ordinary inputs that are printed for an entry, and of the order-only ones.
+fn Index.inputs(self, entry: Entry) -> (List<Size>, List<Size>) {
+  if entry.inputs == "" { return ([], []) }
 
   words = entry.inputs.split(' ').list()
   @check_spaces(words)
-  var is_order_only = false
-  for word in words {
-    if word == "|" and not is_order_only {
-      is_order_only = true
-      continue
-    }
-
-    input = @find(word)
-    if is_order_only { need.order_only.push(input) } else { need.inputs.push(input) }
-  }
+  bar = words.find("|") else return (words.map(word => @find(word)), [])
+  (words[..bar].map(word => @find(word)), words[bar + 1..].map(word => @find(word)))
 }
 
 // A needed file, whose inputs are still positions in the database.
@@ -143,16 +183,41 @@ fn Index.need(self, position: Size) -> Need {
   if @repeated.has(entry.name) { fail Problem.repeated(entry.name) }
   if not @is_reached(entry) { fail Problem.unreached(entry.name) }
 
+  // Once it has run a pattern's recipe, make takes the other targets as done, and gives them no
+  // rule.
+  maker = if entry.recipe is :unstated { @makers.get(entry.name) } else { none }
+  (inputs, order_only) = @inputs(entry)
   var need = Need {
     name: entry.name,
-    recipe: entry.recipe,
+    recipe: @entries[maker else position].recipe,
+    inputs,
+    order_only,
     is_target: entry.is_target,
     is_phony: entry.is_phony,
     is_intermediate: entry.is_intermediate,
   }
 
-  @add_inputs(entry, edit need)
+  if entry.is_updated and (maker is not none or not entry.also_makes.is_empty()) {
+    others = entry.also_makes.map(name => @find(name)) + [maker else position]
+    @share_inputs(position, others, edit need)
+  }
+
   need
+}
+
+// Make sets a target against the inputs of all the others that its recipe makes.
+fn Index.share_inputs(self, position: Size, others: [Size], edit need: Need) {
+  var inputs = Set.of(need.inputs), order_only = Set.of(need.order_only)
+  for other in others {
+    if @entries[other].inputs == @entries[position].inputs { continue }
+
+    (more, more_order_only) = @inputs(@entries[other])
+    inputs.extend(more.filter(input => input != position))
+    order_only.extend(more_order_only.filter(input => input != position))
+  }
+
+  need.inputs = inputs.keys()
+  need.order_only = order_only.keys()
 }
 
 // Make was at work on a phony target if it stopped in one of its inputs.
@@ -167,6 +232,10 @@ fn Index.is_reached(self, entry: Entry) -> Bool {
 data Walk {
   numbers: List<Size?>,  // each entry's place among the files, if it's needed
   files: List<Need> = [],
+}
+
+fn Walk.has(self, index: Index, name: Str) -> Bool {
+  index.positions.get(name) is some(position) and @numbers[position] is not none
 }
 
 fn Walk.start(edit self, index: Index, goal: Size) {

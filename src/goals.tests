@@ -81,3 +81,59 @@ test "a file was reached if make chose its rule, though it never finished with i
   stopped = entries.map(entry => printed.Entry { ..entry, is_updated: false })
   expect rules_in(for_goal("all", stopped)) == ["all: a", "a: b gone", "b:", "gone:"]
 }
+
+test "a makefile is needed if it has a command to remake it" {
+  entries = [
+    rule("b.mk: b.in"),
+    printed.Entry { ..rule("Makefile: stamp"), recipe: none, seen: :found },
+    rule("stamp:"),
+    rule("idle.mk: b.in", ""),
+    rule("a.mk:"),
+    source("b.in"),
+    source("my rules.mk"),
+    rule("rules.mk:").unreached(),
+    rule("a:"),
+  ]
+  variables: List<Text> = [
+    "MAKEFILE_LIST := Makefile a.mk idle.mk b.mk my x.mk",
+    ".DEFAULT_GOAL := a",
+  ]
+  expect rules_in(printed.database(variables, entries)) == ["a:", "a.mk:", "b.mk: b.in", "b.in:"]
+  expect refusal(printed.database(variables, entries + [rule("my x.mk:")])) == :spaced("my x.mk")
+  expect refusal(printed.database(variables, entries + [rule("x.mk::")])) == :double_colon("x.mk")
+}
+
+test "so is a missing makefile that make tried to remake" {
+  tried = [
+    printed.Entry { ..rule("a:"), also_makes: "a.lst a" },
+    printed.Entry { ..rule("a.lst:"), also_makes: "a.lst a" },
+    rule("gen.mk: gone"),
+    rule("a.d:", ""),
+    printed.Entry { rule: "Makefile: stamp", seen: :found },
+    rule("stamp:"),
+  ].map(entry => printed.Entry { ..entry, is_put_off: false })
+  entries = tried + [source("gone"), rule("b:").unreached()]
+  expect rules_in(for_goal("a", entries)) == ["a:", "gen.mk: gone", "gone:"]
+}
+
+test "a target has the inputs of the others that its recipe makes" {
+  entries = [
+    printed.Entry { ..rule("a: c"), also_makes: "b a" },
+    printed.Entry { ..rule("b: a d | e"), also_makes: "b a" }.unreached(),
+    source("c"),
+    source("d"),
+    source("e"),
+  ]
+  expect rules_in(for_goal("a", entries)) == ["a: c d | e", "c:", "d:", "e:"]
+}
+
+test "a pattern's other target has its rule, though make printed none" {
+  entries = [
+    printed.Entry { ..rule("p.h: p.y"), also_makes: "p.c" },
+    printed.Entry { rule: "p.c:" },
+    source("p.y"),
+    phony("all: p.h p.c"),
+  ]
+  expect rules_in(for_goal("all", entries)) == ["all: p.h p.c", "p.h: p.y", "p.y:", "p.c: p.y"]
+  expect needed(database.parse(for_goal("all", entries))).files[3].recipe == :command
+}

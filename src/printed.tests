@@ -15,11 +15,14 @@ pub data Entry {
   is_phony: Bool = false,
   is_intermediate: Bool = false,
   is_updated: Bool = true,
+  is_put_off: Bool = false,
   also_makes: Text = "",
   variables: List<Text> = [],  // the target's own, each as in `a.o: CFLAGS += -O2`
 }
 
-pub fn rule(line: Str, recipe: Str = "cc") -> Entry { Entry { rule: line, recipe } }
+pub fn rule(line: Str, recipe: Str = "cc") -> Entry {
+  Entry { rule: line, recipe, is_put_off: true }
+}
 
 pub fn source(name: Str) -> Entry { Entry { rule: "{name}:", is_target: false, seen: :found } }
 
@@ -29,7 +32,12 @@ pub fn intermediate(line: Str) -> Entry { Entry { ..rule(line), is_intermediate:
 
 // The same entry if make never gets to it.
 pub fn Entry.unreached(self) -> Entry {
-  Entry { ..self, is_updated: false, seen: if @is_phony { :missing } else { :unchecked } }
+  Entry {
+    ..self,
+    is_updated: false,
+    is_put_off: false,
+    seen: if @is_phony { :missing } else { :unchecked },
+  }
 }
 
 const variable_stats =
@@ -50,6 +58,7 @@ pub fn Entry.printed(self) -> Text {
   if @is_intermediate { text.add("#  File is an intermediate prerequisite.\n") }
   if @also_makes != "" { text.add("#  Also makes: {@also_makes}\n") }
   text.add("#  {@seen.note}\n#  File has {if @is_updated { "" } else { "not " }}been updated.\n")
+  if @is_put_off { text.add("#  Needs to be updated (-q is set).\n") }
   if not @variables.is_empty() { text.add(variable_stats) }
   if @recipe is some(lines) {
     text.add("#  recipe to execute (from 'Makefile', line 2):\n\t{lines}\n")
