@@ -8,7 +8,7 @@ import ./project { Circular, File, Id, OwnFolder, Project, Role }
 import ./times
 
 // All that the lists say about one name. Its numbers are positions in the catalog.
-data Entry {
+pub data Entry {
   name: Text,
   role: Role = :source,
   recipe: Recipe = :unstated,
@@ -20,6 +20,12 @@ data Entry {
 pub type Catalog { entries: List<Entry>, positions: Map<Text, Size> }
 
 pub fn Catalog.new() -> Catalog { Catalog { entries: [], positions: Map() } }
+
+pub fn Catalog.of(take entries: List<Entry>) -> Catalog {
+  var positions = Map<Text, Size>()
+  for position, entry in entries { positions[entry.name] = position }
+  Catalog { entries, positions }
+}
 
 pub fn Catalog.names(self) -> List<Text> { @entries.map(entry => entry.name) }
 

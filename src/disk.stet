@@ -127,8 +127,8 @@ fn status_of(found: unix.Metadata) -> Status {
   }
 }
 
-// A list may name any file on the machine, such as a system header.
-fn as_path(path: Str) -> Path { system.any_path(path) }
+// A list or a database may name any file on the machine, such as a system header.
+pub fn as_path(path: Str) -> Path { system.any_path(path) }
 
 // A path with a loop of links, or one that's too long, leads to no file whoever asks. Any other
 // failure, such as a lack of permission, says nothing about the file, and is passed on.

@@ -1,14 +1,20 @@
 // skew [-C DIR] [--now TIME] [--roots] LIST...
+// skew [-C DIR] [--now TIME] [--roots] --make FILE
 import cli
 import io
 import system
 import time
 import ./catalog { Catalog }
+import ./database
 import ./depfile
 import ./disk { Search }
-import ./report { Report }
+import ./goals
+import ./needs
+import ./printout
+import ./project { Project }
+import ./report { Report, Scope }
 import ./survey { Survey }
-import ./times
+import ./times { Time }
 
 // Nothing is built or touched.
 claim never uses files except [files.read]
@@ -18,20 +24,21 @@ const exit_no_trouble = 0
 const exit_trouble = 1
 const exit_no_survey = 2
 
-type Lists = List<cli.FileOrDash> where it.size > 0
-
 // Sets file times against a build's dependency lists, to predict what will rebuild forever and what
 // will wrongly be left alone. A LIST is a file of make rules, a folder of *.d files, or - for
-// standard input. Exits with 0 for no trouble, 1 for trouble, and 2 if it can't tell.
+// standard input. To survey a Makefile in place of lists, run `LC_ALL=C make -pqk | skew --make -`.
+// Exits with 0 for no trouble, 1 for trouble, and 2 if it can't tell.
 data Options {
-  lists: Lists,
-  directory: cli.File?,  // the folder that the names in the lists start from
+  lists: List<cli.FileOrDash>,
+  // survey the database that make printed to FILE, or - for standard input
+  make: List<cli.FileOrDash>,
+  directory: cli.File?,  // the folder that the names in the lists or the database start from
   now: time.Timestamp?,  // judge as if it were TIME, such as 2027-01-08T12:00:00Z
   roots: Bool,           // list every root of the trouble, and leave out the chains
 }
 
 Options is cli.Cli {
-  lists as "LIST", directory as "-C --directory DIR", now as "--now TIME"
+  lists as "LIST", make as "--make FILE", directory as "-C --directory DIR", now as "--now TIME"
 }
 
 data NoSurvey { message: Text }
@@ -44,7 +51,7 @@ fn add_list(edit rules: Catalog, name: Str, contents: [u8]) {
   rules.add(list)
 }
 
-fn read_lists(lists: Lists, edit search: Search) -> Catalog {
+fn read_lists(lists: [cli.FileOrDash], edit search: Search) -> Catalog {
   var rules = Catalog()
   for list in lists {
     if list.path() is some(path) {
@@ -59,20 +66,60 @@ fn read_lists(lists: Lists, edit search: Search) -> Catalog {
   rules
 }
 
-fn run(options: Options) -> u8 {
+data Subject { project: Project, scope: Scope, now: Time }
+
+// The clock is read after the files, so that one saved during the survey isn't in the future.
+fn time_of_survey(options: Options) -> Time {
+  (seconds, nanos) = (options.now else time.Timestamp.of(Clock.now())).to_parts()
+  times.from_parts(seconds, nanos)
+}
+
+fn from_lists(options: Options) -> Subject {
   var search = Search()
   rules = read_lists(options.lists, edit search)
   folder: Path = if options.directory is some(given) { given.path() } else { "." }
-  project = rules.project(disk.examine(folder, rules.names()))
+  Subject {
+    project: rules.project(disk.examine(folder, rules.names())),
+    scope: Scope { unsearched: search.links_left_out() },
+    now: time_of_survey(options),
+  }
+}
 
-  // The clock is read last, so that a file saved during the survey isn't in the future.
-  (seconds, nanos) = (options.now else time.Timestamp.of(Clock.now())).to_parts()
-  now = times.from_parts(seconds, nanos)
+fn from_database(options: Options, file: cli.FileOrDash) -> Subject {
+  text = system.decode_file_name(io.reader_or_stdin(file.path()).read_all())
+  printed = database.parse(text)
+  needed = goals.needed(printed)
+  folder = if options.directory is some(given) { given.path() } else { folder_of(printed) }
+  sightings = disk.examine(folder, needed.files.map(need => need.name))
+  Subject {
+    project: needs.to_project(needed.files, sightings),
+    scope: Scope { goals: needed.goals, databases: printed.count },
+    now: time_of_survey(options),
+  }
+}
+
+fn folder_of(printed: database.Database) -> Path {
+  folder = printed.value("CURDIR")
+  if folder == "" {
+    fail NoSurvey { message: "the database has no CURDIR, so give -C" }
+  }
+
+  disk.as_path(folder)
+}
+
+fn run(options: Options) -> u8 {
+  Subject { project, scope, now } = match (options.make.size, options.lists.size) {
+    (0, 0) => fail NoSurvey { message: "expected a LIST, or --make FILE (see --help)" }
+    (0, _) => from_lists(options)
+    (1, 0) => from_database(options, options.make[0])
+    (1, _) => fail NoSurvey { message: "--make can't be given with a LIST" }
+    else => fail NoSurvey { message: "--make can't be given more than once" }
+  }
 
   found = Survey(project, now)
   wording = Report { files: project.files, now }
   io.with_stdout(print => {
-    print(wording.summary(found, names_all: options.roots, unsearched: search.links_left_out()))
+    print(wording.summary(found, names_all: options.roots, scope: scope))
     if not options.roots { print(wording.chains(found)) }
   })
 
@@ -84,6 +131,9 @@ fn main() -> u8 {
   run(options) catch e {
     message = match e {
       NoSurvey(refusal) => refusal.message
+      printout.Problem(problem) => problem.message
+      database.Unclear(unclear) => "the database is unclear about {unclear.what}"
+      goals.Problem(problem) => problem.message()
       io.Error(cause) => cause.unquoted()
     }
 

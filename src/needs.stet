@@ -1,5 +1,8 @@
 // The files that make's goals need, and the project that they make with what's on the disk.
+import ./catalog { Catalog, Entry }
 import ./depfile { Recipe }
+import ./disk { Sighting }
+import ./project { Project, Role }
 
 // Its numbers are positions among the needed files.
 pub data Need {
@@ -14,3 +17,48 @@ pub data Need {
 }
 
 pub data Needs { goals: List<Text>, files: List<Need> }
+
+// `sightings` has an item for each of the files.
+pub fn to_project(files: [Need], take sightings: List<Sighting>) -> Project {
+  require sightings.size == files.size
+
+  entries = List.filled_by(files.size, at => entry_of(files[at], sightings[at].status is not none))
+  Catalog.of(entries).project(sightings)
+}
+
+// Unlike a list, a database shows for sure that a target has no recipe.
+fn entry_of(need: Need, exists: Bool) -> Entry {
+  // Without a recipe, a file that exists is no output, and one that's missing is never written.
+  claim if need.recipe is :unstated and not need.is_phony {
+    if exists {
+      result.role is :source and result.inputs.is_empty()
+    } else {
+      result.recipe is :idle
+    }
+  }
+
+  // No dependency is lost or invented, and only those of such a file become order-only.
+  claim result.inputs + result.order_only == need.inputs + need.order_only
+  claim if need.recipe is not :unstated or need.is_phony or not exists {
+    result.inputs == need.inputs
+  }
+
+  claim if need.recipe is :command and not need.is_phony { result.role is :output }
+
+  Need { name, inputs, order_only, .. } = need
+  if need.recipe is :unstated and not need.is_phony and exists {
+    return Entry { name, role: :source, order_only: inputs + order_only }
+  }
+
+  role: Role = if need.is_phony {
+    :phony
+  } else if need.recipe is :unstated and not need.is_target {
+    :source
+  } else if need.recipe is not :command and inputs.is_empty() and order_only.is_empty() {
+    :placeholder
+  } else {
+    :output
+  }
+
+  Entry { name, role, recipe: need.recipe.plus(:idle), inputs, order_only }
+}

@@ -9,6 +9,13 @@ const few_roots = 5
 
 pub data Report { files: [File], now: Time }
 
+// How much of the build the survey was given.
+pub data Scope {
+  unsearched: List<Text> = [],  // the links that the search for lists kept out of
+  goals: List<Text> = [],
+  databases: Int = 0,
+}
+
 table fault_heading(fault: Fault) -> Str {
   :future_input   => "Inputs dated in the future. Touch each."
   :future_output  => "Outputs dated in the future. Remove each: touching one would keep any edit hidden."
@@ -35,12 +42,20 @@ table effect_heading(effect: Effect) -> Str {
 
 // A tree that was built by a fast clock has thousands of roots, so unless `names_all` is set, this
 // names the first few of each kind and sums up the rest.
-pub fn Report.summary(self, found: Survey, names_all: Bool, unsearched: [Text] = []) -> Text {
+pub fn Report.summary(self, found: Survey, names_all: Bool, scope: Scope = Scope {}) -> Text {
   outputs = @files.count(file => file.is_output()).with_noun("output", "outputs")
   total =
     @files.count(file => file.is_listed and file.role is not :phony).with_noun("file", "files")
   var text = "Surveyed {total} ({outputs}) at {times.show(@now)}.\n"
-  for link in unsearched {
+  if not scope.goals.is_empty() {
+    text.add("For make's goals: {printf.replace_control_chars(scope.goals.join(" "))}\n")
+  }
+
+  if scope.databases > 1 {
+    text.add("Only the last of {scope.databases} databases was read.\n")
+  }
+
+  for link in scope.unsearched {
     text.add("Not searched for lists, since it's a link: {printf.replace_control_chars(link)}\n")
   }
 

@@ -1,0 +1,172 @@
+// These tests run the real main on a simulated machine, with databases that make printed there.
+import server/scenarios { CommandResult, run_command }
+import ./main
+import ./printed { Entry, database, for_goal, phony, rule, source }
+
+const options = "--now 2100-01-01T00:00:00Z -C ."
+
+// Surveys a database in a folder that holds only `files`, and expects this exit code and report.
+fn expect_survey(text: Str, files: [Text], more: Str = "", exit_code: Int, report: Str) {
+  scenarios.run(main.main, autostart: false, () => {
+    for name in files { scenarios.write_file(name, "\n") }
+    scenarios.write_file("make.db", text)
+    expected = CommandResult { exit_code, stdout: "{report}\n" }
+    expect run_command("{options} {more} --make make.db") == expected
+    expect run_command("{options} {more} --make -", input: text) == expected
+  })
+}
+
+fn expect_refusal(text: Str, arguments: Str = "--make -", message: Str) {
+  scenarios.run(main.main, autostart: false, () => {
+    expect run_command("{options} {arguments}", input: text)
+      == CommandResult { exit_code: 2, stderr: "skew: {message}\n" }
+  })
+}
+
+test "just what the goal needs is surveyed" with scenarios {
+  banner = "define BANNER\n# Files\n\nbuild/main.o: invented.h\nendef"
+  text = database(
+    [banner, "MAKEFILE_LIST := Makefile", ".DEFAULT_GOAL := all"],
+    [
+      Entry { rule: "build/old.o: src/deleted.c" }.unreached(),
+      source("Makefile"),
+      rule("flash: build/fw.bin").unreached(),
+      rule("clean::").unreached(),
+      source("src/main.c"),
+      rule("build/version.h: VERSION | build"),
+      phony("all: build/fw.bin"),
+      rule("build:"),
+      source("VERSION"),
+      Entry {
+        ..rule("build/main.o: src/main.c Makefile build/version.h | build"),
+        variables: ["build/main.o: CFLAGS += -O2"],
+      },
+      source("src/deleted.c").unreached(),
+      rule("build/fw.elf: build/main.o"),
+      rule("build/fw.bin: build/fw.elf"),
+    ],
+  )
+  expect_survey(text, ["Makefile", "src/main.c", "VERSION"], exit_code: 0, report: """
+    Surveyed 8 files (5 outputs) at 2100-01-01T00:00:00Z.
+    For make's goals: all
+    No trouble found.
+
+    REBUILT ONCE, AS USUAL (5)
+        build (missing) has to be made
+        build/version.h (missing) has to be made
+        build/main.o (missing) has to be made
+        build/fw.elf (missing) has to be made
+        build/fw.bin (missing) has to be made
+    """)
+}
+
+test "names are plain, and are those that make found" with scenarios {
+  names: List<Text> = ["src/app.c", "h#x.h", "d$x.h", "c:x.h", "k=v.h", "b[1].h"]
+  entries = [rule("app: app.o app.o"), rule("app.o: {names.join(" ")}")]
+  text = for_goal("app", entries + names.map(name => source(name)))
+  expect_survey(text, names, exit_code: 0, report: """
+    Surveyed 8 files (2 outputs) at 2100-01-01T00:00:00Z.
+    For make's goals: app
+    No trouble found.
+
+    REBUILT ONCE, AS USUAL (2)
+        app.o (missing) has to be made
+        app (missing) has to be made
+    """)
+}
+
+test "a target without a recipe never appears, or else is no output" with scenarios {
+  text = for_goal("a.o", [
+    rule("a.o: a.c headers"),
+    Entry { rule: "headers: b.h" },
+    Entry { rule: "a.c: a.h", seen: :found },
+    source("a.h"),
+    source("b.h"),
+  ])
+  expect_survey(text, ["a.c", "a.h", "b.h"], exit_code: 1, report: """
+    Surveyed 5 files (2 outputs) at 2100-01-01T00:00:00Z.
+    For make's goals: a.o
+
+    ROOTS OF THE TROUBLE (1)
+      Missing inputs whose rules are empty. Restore each, or remove the list that names it.
+        headers (missing); never expires by itself
+
+    REBUILT BY EVERY BUILD (1)
+      Because of headers; never expires by itself
+        a.o (missing) depends on headers (missing), which never appears
+    """)
+}
+
+test "a goal without a recipe is no trouble" with scenarios {
+  text = for_goal("all", [Entry { rule: "all: fw.bin" }, rule("fw.bin:")])
+  expect_survey(text, ["fw.bin"], exit_code: 0, report: """
+    Surveyed 2 files (2 outputs) at 2100-01-01T00:00:00Z.
+    For make's goals: all
+    No trouble found.
+    """)
+}
+
+test "the report names the goals, and says that there were other databases" with scenarios {
+  inner = for_goal("uart.o", [rule("uart.o: uart.c"), source("uart.c")])
+  outer = database(
+    [".DEFAULT_GOAL := b.o", "MAKECMDGOALS := drivers a.o"],
+    [
+      rule("b.o: b.c").unreached(),
+      rule("a.o: a.c gone.h"),
+      source("a.c"),
+      Entry { ..source("gone.h"), seen: :missing },
+      source("b.c").unreached(),
+      Entry { ..phony("drivers:"), recipe: "$(MAKE) -C drv" },
+    ],
+  )
+  expect_survey("make -C drv\n{inner}{outer}", ["a.c"], "--roots", exit_code: 1, report: """
+    Surveyed 3 files (1 output) at 2100-01-01T00:00:00Z.
+    For make's goals: drivers a.o
+    Only the last of 2 databases was read.
+
+    ROOTS OF THE TROUBLE (1)
+      Missing inputs that no rule makes. Restore each, or remove the list that names it.
+        gone.h (missing); never expires by itself
+    """)
+}
+
+test "names start from CURDIR, unless -C is given" with scenarios {
+  scenarios.run(main.main, autostart: false, () => {
+    scenarios.write_file("f$w/a.c", "\n")
+    entries = [rule("a.o: a.c"), source("a.c")]
+    text = database(["CURDIR := f$$w", ".DEFAULT_GOAL := a.o"], entries)
+    expect run_command("{options} --make -", input: text).exit_code == 1
+    expect run_command("--now 2100-01-01T00:00:00Z --make -", input: text).exit_code == 0
+    expect run_command("--make -", input: database([".DEFAULT_GOAL := a.o"], entries)).stderr
+      == "skew: the database has no CURDIR, so give -C\n"
+  })
+}
+
+test "a database that can't be surveyed whole exits with 2, and says why" with scenarios {
+  built = [rule("fw.elf: main.o uart.o"), rule("main.o: main.c"), source("main.c")]
+  whole = for_goal("fw.elf", built + [rule("uart.o:")])
+  (text, message): (Text, Text) = each(
+    (
+      for_goal("fw.elf", built + [source("uart.o").unreached()]),
+      "make stopped before it reached uart.o. Run it with -k, as in `LC_ALL=C make -pqk`",
+    ),
+    (whole.cut_text("\n# files hash").0, "the last database is cut short, or isn't in English"),
+    (
+      for_goal("a.o", [rule("a.o: a.c my board.h"), source("a.c"), source("my board.h")]),
+      "\"my board.h\" has a space in its name, which isn't supported",
+    ),
+    ("a.o: a.c\n", "there's no make database in English here. Print one with `LC_ALL=C make -pqk`"),
+    (for_goal("", built), "the database has no goal"),
+    (for_goal("$(dir a)", built), "the database is unclear about .DEFAULT_GOAL = $(dir a)"),
+  )
+  expect_refusal(text, message: message)
+}
+
+test "--make is given once, and with no LIST" with scenarios {
+  (arguments, message): (Str, Str) = each(
+    ("--make - --make -", "--make can't be given more than once"),
+    ("--make - a.d", "--make can't be given with a LIST"),
+    ("--make x.db", "x.db: no such file or folder"),
+  )
+  expect_refusal(for_goal("a", [rule("a:")]), arguments, message)
+}
