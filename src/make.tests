@@ -1,7 +1,7 @@
 // These tests run the real main on a simulated machine, with databases that make printed there.
 import server/scenarios { CommandResult, run_command }
 import ./main
-import ./printed { Entry, database, for_goal, phony, rule, source }
+import ./printed { Entry, database, for_goal, intermediate, phony, rule, source }
 
 const options = "--now 2100-01-01T00:00:00Z -C ."
 
@@ -103,6 +103,27 @@ test "a goal without a recipe is no trouble" with scenarios {
     Surveyed 2 files (2 outputs) at 2100-01-01T00:00:00Z.
     For make's goals: all
     No trouble found.
+    """)
+}
+
+test "an intermediate file is passed over unless a missing file needs it" with scenarios {
+  text = for_goal("fw.img", [
+    Entry { rule: ".INTERMEDIATE: boot.s app.o" }.unreached(),
+    rule("boot.bin: boot.s"),
+    source("gen.sh"),
+    source("app.c"),
+    Entry { ..intermediate("boot.s: | gen.sh"), is_updated: false },
+    intermediate("app.o: app.c"),
+    rule("fw.img: boot.bin app.o"),
+  ])
+  expect_survey(text, ["boot.bin", "gen.sh", "app.c"], exit_code: 0, report: """
+    Surveyed 5 files (3 outputs) at 2100-01-01T00:00:00Z.
+    For make's goals: fw.img
+    No trouble found.
+
+    REBUILT ONCE, AS USUAL (2)
+        app.o (missing) has to be made
+        fw.img (missing) has to be made
     """)
 }
 

@@ -2,6 +2,7 @@
 import ./catalog { Catalog, Entry }
 import ./depfile { Recipe }
 import ./disk { Sighting }
+import ./intermediates
 import ./project { Project, Role }
 
 // Its numbers are positions among the needed files.
@@ -22,8 +23,30 @@ pub data Needs { goals: List<Text>, files: List<Need> }
 pub fn to_project(files: [Need], take sightings: List<Sighting>) -> Project {
   require sightings.size == files.size
 
-  entries = List.filled_by(files.size, at => entry_of(files[at], sightings[at].status is not none))
-  Catalog.of(entries).project(sightings)
+  exists = sightings.map(sighting => sighting.status is not none)
+  is_passed = intermediates.passed_over(files, exists)
+  var positions = List<Size>(), count: Size = 0
+  for id in 0..files.size {
+    positions.push(count)
+    if not is_passed[id] { count += 1 }
+  }
+
+  var entries = List<Entry>(), kept = List<Sighting>()
+  for id, sighting in take sightings {
+    if is_passed[id] { continue }
+
+    (inputs, order_only) = intermediates.inputs_past(files, is_passed, id)
+    need = Need {
+      ..files[id],
+      inputs: inputs.map(input => positions[input]),
+      order_only: order_only.map(input => positions[input]),
+    }
+
+    entries.push(entry_of(need, exists[id]))
+    kept.push(sighting)
+  }
+
+  Catalog.of(entries).project(kept)
 }
 
 // Unlike a list, a database shows for sure that a target has no recipe.
