@@ -1,6 +1,7 @@
 // Reads the variables and the files in make's database. Names are printed there without escapes.
 import ./depfile { Recipe }
 import ./printout { end_of_files, is_origin }
+import ./vpath { SearchPaths }
 
 // What make saw when it looked for a file. Its times are never used.
 pub type Seen = unchecked | missing | found
@@ -26,6 +27,7 @@ pub data Database {
   count: Int,  // of the databases in the text, of which this is the last
   variables: List<Variable>,
   entries: List<Entry>,
+  search_paths: SearchPaths,
 }
 
 pub data Unclear { what: Text }
@@ -48,6 +50,7 @@ pub fn parse(text: Str) -> Database {
     count: last.count,
     variables: read_variables(lines[..start]),
     entries: read_entries(lines[start + 1..end]),
+    search_paths: SearchPaths(lines[end..]),
   }
 }
 

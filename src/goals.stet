@@ -31,7 +31,11 @@ pub fn needed(printed: Database) -> Needs {
   index.check_spaces(goals.map(goal => goal[..]))
 
   var walk = Walk { numbers: List.filled(printed.entries.size, none) }
-  for goal in goals { walk.start(index, index.find(goal)) }
+  for goal in goals {
+    // Make renames a file that it finds through VPATH, and needn't remake.
+    names = [goal] + printed.search_paths.places(goal)
+    walk.start(index, index.find(names.first_where(name => index.has(name)) else goal))
+  }
 
   makefiles = listed_makefiles(index, printed.value("MAKEFILE_LIST"))
   for makefile in makefiles { walk.start(index, makefile) }
@@ -43,7 +47,7 @@ pub fn needed(printed: Database) -> Needs {
     }
   }
 
-  Needs { goals, files: walk.finish() }
+  Needs { goals, files: walk.finish(), search_paths: printed.search_paths }
 }
 
 fn goals_of(printed: Database) -> List<Text> {
@@ -140,9 +144,11 @@ fn Index.new(printed: Database) -> Index {
   index
 }
 
+fn Index.has(self, name: Str) -> Bool { @positions.has(name) or @positions.has("{name}:") }
+
 fn Index.find(self, name: Str) -> Size {
   if @positions.get(name) is some(position) { return position }
-  if @positions.has("{name}:") { fail Problem.double_colon(name) }
+  if @has(name) { fail Problem.double_colon(name) }
   fail Problem.unreached(name)
 }
 
@@ -195,6 +201,7 @@ fn Index.need(self, position: Size) -> Need {
     is_target: entry.is_target,
     is_phony: entry.is_phony,
     is_intermediate: entry.is_intermediate,
+    was_found: entry.seen is :found,
   }
 
   if entry.is_updated and (maker is not none or not entry.also_makes.is_empty()) {

@@ -9,7 +9,6 @@ import ./database
 import ./depfile
 import ./disk { Search }
 import ./goals
-import ./needs
 import ./printout
 import ./project { Project }
 import ./report { Report, Scope }
@@ -90,11 +89,12 @@ fn from_database(options: Options, file: cli.FileOrDash) -> Subject {
   printed = database.parse(text)
   needed = goals.needed(printed)
   folder = if options.directory is some(given) { given.path() } else { folder_of(printed) }
-  sightings = disk.examine(folder, needed.files.map(need => need.name))
+  examined = needed.examine(folder)
+  now = time_of_survey(options)
   Subject {
-    project: needs.to_project(needed.files, sightings),
+    project: examined.project(now),
     scope: Scope { goals: needed.goals, databases: printed.count },
-    now: time_of_survey(options),
+    now,
   }
 }
 

@@ -151,6 +151,33 @@ test "the report names the goals, and says that there were other databases" with
     """)
 }
 
+const vpath = "# General ('VPATH' variable) search path:\n# nowhere:old"
+
+test "a goal that make found through VPATH keeps its own name in the heading" with scenarios {
+  text = database([".DEFAULT_GOAL := app"], [Entry { ..rule("old/app:"), seen: :found }], vpath)
+  expect_survey(text, ["old/app"], exit_code: 0, report: """
+    Surveyed 1 file (1 output) at 2100-01-01T00:00:00Z.
+    For make's goals: app
+    No trouble found.
+    """)
+}
+
+test "a file that make found but didn't rename is found again, unless it's remade" with scenarios {
+  found = [rule("app: gen.h a.c lib.a"), Entry { rule: "a.c: gen.h" }, rule("lib.a: | gen.h")]
+  entries = found.map(entry => Entry { ..entry, seen: :found })
+  text = database([".DEFAULT_GOAL := app"], entries + [rule("gen.h:")], vpath)
+  files: List<Text> = ["old/a.c", "old/lib.a", "old/app", "old/gen.h"]
+  expect_survey(text, files, exit_code: 0, report: """
+    Surveyed 4 files (3 outputs) at 2100-01-01T00:00:00Z.
+    For make's goals: app
+    No trouble found.
+
+    REBUILT ONCE, AS USUAL (2)
+        gen.h (missing) has to be made
+        app (missing) has to be made
+    """)
+}
+
 test "names start from CURDIR, unless -C is given" with scenarios {
   scenarios.run(main.main, autostart: false, () => {
     scenarios.write_file("f$w/a.c", "\n")

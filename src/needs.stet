@@ -1,9 +1,12 @@
 // The files that make's goals need, and the project that they make with what's on the disk.
+import ./build
 import ./catalog { Catalog, Entry }
 import ./depfile { Recipe }
 import ./disk { Sighting }
 import ./intermediates
 import ./project { Project, Role }
+import ./times { Time }
+import ./vpath { SearchPaths }
 
 // Its numbers are positions among the needed files.
 pub data Need {
@@ -15,12 +18,55 @@ pub data Need {
   is_target: Bool = true,  // Some rule has it as a target.
   is_phony: Bool = false,
   is_intermediate: Bool = false,
+  was_found: Bool = false,  // Make found the file, perhaps through VPATH.
 }
 
-pub data Needs { goals: List<Text>, files: List<Need> }
+pub data Needs { goals: List<Text>, files: List<Need>, search_paths: SearchPaths }
+
+// A file that's only there through VPATH, and what was seen under its own name.
+data Displaced { id: Size, name: Text, sighting: Sighting }
+
+pub type Examined { files: List<Need>, sightings: List<Sighting>, displaced: List<Displaced> }
+
+// Make mostly prints the name under which it found a file. But it doesn't if it would remake the
+// file, or if -q made it give up on one of the file's inputs. So those are looked for again.
+pub fn Needs.examine(self, folder: Path) -> Examined {
+  var files = copy @files, displaced = List<Displaced>()
+  var sightings = disk.examine(folder, files.map(need => need.name))
+  for id, edit need in files {
+    if sightings[id].status is not none or not need.was_found or need.is_phony { continue }
+
+    for place in @search_paths.places(need.name) {
+      sighting = disk.examine(folder, [place])[0]
+      if sighting.status is none { continue }
+
+      name = replace(edit need.name, place)
+      displaced.push(Displaced { id, name, sighting: replace(edit sightings[id], sighting) })
+      break
+    }
+  }
+
+  Examined { files, sightings, displaced }
+}
+
+// Make remakes a file in the build's own folder, wherever it found the old one.
+pub fn Examined.project(take self, now: Time) -> Project {
+  if not @displaced.is_empty() {
+    as_found = to_project(@files, @sightings)
+    steps = build.predict(as_found.files, as_found.files.map(file => file.modified()), now)
+    for each in @displaced {
+      if steps[as_found.ids[@files[each.id].name]].is_rebuilt() {
+        @files[each.id].name = each.name
+        @sightings[each.id] = each.sighting
+      }
+    }
+  }
+
+  to_project(@files, take @sightings)
+}
 
 // `sightings` has an item for each of the files.
-pub fn to_project(files: [Need], take sightings: List<Sighting>) -> Project {
+fn to_project(files: [Need], take sightings: List<Sighting>) -> Project {
   require sightings.size == files.size
 
   exists = sightings.map(sighting => sighting.status is not none)
