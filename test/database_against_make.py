@@ -1,0 +1,169 @@
+#!/usr/bin/env python3
+"""Surveys random Makefiles through the databases that GNU make prints, and then lets it build them."""
+import os
+import random
+import re
+import shutil
+import subprocess
+import time
+from pathlib import Path
+
+SECOND = 10**9
+HOUR = 3600 * SECOND
+START = time.time_ns() // SECOND * SECOND
+OFFSETS = [None, -4 * HOUR, -3 * HOUR, -2 * HOUR, -HOUR, -HOUR, HOUR]
+ENVIRONMENT = {"PATH": os.environ["PATH"], "LC_ALL": "C", "NOTE": "define\n\nf0: invented\n# Files"}
+
+# The kernel's own stamps only advance every few milliseconds, so a recipe sets an exact time.
+WRITE = "@echo '$@'; touch -d @$$(date +%s.%N) '$@'"
+
+# Each name's ending, and how a Makefile has to spell it.
+ENDINGS = [("", "")] * 5 + [("#", r"\#"), ("$", "$$"), ("[1]", "[1]"), ("=", "$(EQUALS)"), (":x", r"\:x")]
+
+PRELUDE = f"""\
+EQUALS := =
+define FORGED
+# Files
+
+f1: invented
+#  Implicit rule search has been done.
+#  File has been updated.
+
+# Finished Make data base on Friday
+endef
+SIMPLE := $(FORGED)
+%.out: PATTERNS := $(FORGED)
+%.out: %.mid ; {WRITE}
+%.mid: %.in ; {WRITE}
+.SUFFIXES: .from .to
+.from.to: ; {WRITE}
+clean:: ; false
+old.o: deleted.c my\\ board.h lib.a(old.o) ; false
+.LOW_RESOLUTION_TIME: old.o
+"""
+
+
+class Tree:
+    """A folder of files, some of them in its VPATH, and their rules."""
+
+    def __init__(self, rng, folder):
+        self.rng, self.folder = rng, folder
+        self.rules = [PRELUDE, rng.choice(["VPATH = none away", "vpath f% away"])]
+        self.names, self.sources, self.goals = [], [], []
+        (folder / "away").mkdir(parents=True)
+        kinds = [self.source] * 3 + [self.output] * 4 + [self.phony, self.plain_file, self.group]
+        kinds += [self.by_pattern, self.by_suffix, self.by_intermediate]
+        for number in range(rng.randint(3, 10)):
+            rng.choice(kinds)(f"f{number}")
+        self.goals = rng.sample(self.goals, min(len(self.goals), rng.randint(1, 3)))
+        (folder / "Makefile").write_text("\n".join(self.rules) + "\n")
+
+    def create(self, name, offsets=OFFSETS):
+        offset = self.rng.choice(offsets)
+        if offset is not None:
+            path = self.folder / self.rng.choice([".", ".", "away"]) / name
+            path.touch()
+            os.utime(path, ns=(START, START + offset + self.rng.randrange(SECOND)))
+
+    def inputs(self, choices=None):
+        choices = self.names if choices is None else choices
+        ordinary = [each for each in choices if self.rng.random() < 0.35]
+        order_only = [each for each in choices if self.rng.random() < 0.15]
+        return " ".join(ordinary + ["|"] + order_only)
+
+    def add(self, name, rule):
+        self.rules.append(rule)
+        self.names.append(name)
+        self.goals.append(name)
+
+    def source(self, name):
+        ending, spelled = self.rng.choice(ENDINGS)
+        self.create(name + ending, OFFSETS + OFFSETS[1:])
+        self.names.append(name + spelled)
+        self.sources.append(name + spelled)
+
+    def output(self, name):
+        self.create(name)
+        variable = self.rng.choice(["X += a: b", "X := $(FORGED)", "private X = 1"])
+        self.add(name, f"{name}: {variable}\n{name}: {self.inputs()} ; {WRITE}")
+
+    def phony(self, name):
+        self.add(name, f".PHONY: {name}\n{name}: {self.inputs()}{self.rng.choice(['', ' ; @cd .'])}")
+
+    def plain_file(self, name):
+        self.create(name, OFFSETS[1:])
+        self.add(name, f"{name}: {self.inputs()}")
+
+    def group(self, name):
+        """It has no recipe. None of its inputs is rebuilt, which would be trusted to write it."""
+        self.add(name, f"{name}: {self.inputs(self.sources)}")
+
+    def by_pattern(self, name):
+        self.create(f"{name}.in", OFFSETS[1:])
+        self.create(f"{name}.out")
+        self.add(f"{name}.out", f"{name}.out: {self.inputs()}")
+
+    def by_suffix(self, name):
+        self.create(f"{name}.from", OFFSETS[1:])
+        self.create(f"{name}.to")
+        self.add(f"{name}.to", f"{name}.to: {self.inputs()}")
+
+    def by_intermediate(self, name):
+        """It has one user, since what make does for several depends on their order (README.md)."""
+        self.create(name)
+        special = self.rng.choice([".INTERMEDIATE", ".SECONDARY"])
+        self.rules.append(f"{special}: {name}.mid\n{name}.mid: {self.inputs()} ; {WRITE}")
+        self.add(name, f"{name}: {name}.mid {self.inputs()} ; {WRITE}")
+
+
+def run(command, folder, text=None):
+    return subprocess.run(command, cwd=folder, input=text, env=ENVIRONMENT, capture_output=True, text=True)
+
+
+def survey(folder, *arguments):
+    """Runs from another folder, so the names have to start from CURDIR."""
+    return run([os.environ["PROGRAM"], "--make", "-"], ".", run(["make", *arguments], folder).stdout)
+
+
+def lasting(names):
+    return {name for name in names if not name.endswith(".mid")}
+
+
+def listed_under(report, heading):
+    sections = [each for each in report.split("\n\n") if each.startswith(heading)]
+    return lasting(re.findall(r"^    (\S+)", "\n".join(sections), re.M))
+
+
+def check(seed):
+    folder = Path(f"tree{seed}")
+    tree = Tree(random.Random(seed), folder)
+    if not tree.goals:
+        return
+
+    result = survey(folder, "-pqk", *tree.goals)
+    report = result.stdout
+    assert result.returncode in (0, 1), (folder, result)
+    assert report.splitlines()[1] == f"For make's goals: {' '.join(tree.goals)}", (folder, report)
+
+    # Without -k make may stop early, but that never gives another report.
+    early = survey(folder, "-pq", *tree.goals)
+    is_refused = early.returncode == 2 and early.stdout == "" and "-k" in early.stderr
+    assert is_refused or sorted(undated(early.stdout)) == sorted(undated(report)), (folder, early, report)
+
+    once, repeating = listed_under(report, "REBUILT ONCE"), listed_under(report, "REBUILT BY EVERY BUILD (")
+    builds = [run(["make", "-ks", *tree.goals], folder) for _ in range(2)]
+    first, second = (lasting(build.stdout.split()) for build in builds)
+    context = f"{folder}: make built {first} and then {second}, but:\n{report}"
+    assert first - repeating == once and second == repeating, context
+    assert (builds[0].returncode != 0) == ("Missing inputs that no rule makes" in report), context
+
+
+def undated(report):
+    return [re.sub(r" at \S+$|, in .*", "", line) for line in report.splitlines()]
+
+
+if shutil.which("make"):
+    for seed in range(300):
+        check(seed)
+else:
+    Path(os.environ["SKIP_FILE"]).write_text("GNU make isn't installed")
