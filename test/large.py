@@ -1,6 +1,7 @@
 #!/usr/bin/env python3
 """Surveys a build that's both wide and deep: a million dependencies, and a chain of 20,000."""
 import os
+import shutil
 import subprocess
 import time
 from pathlib import Path
@@ -36,3 +37,19 @@ survey = subprocess.run([os.environ["PROGRAM"], "out"], capture_output=True, tex
 assert survey.returncode == 1, survey.stderr
 assert "ROOTS OF THE TROUBLE (1)\n" in survey.stdout
 assert f"REBUILT BY EVERY BUILD ({OBJECTS * HEADERS_EACH // HEADERS + CHAIN})\n" in survey.stdout
+
+# The same build through make's database. Make can't follow a chain that long on its usual stack, so
+# it's asked for a stage in every thousand.
+if shutil.which("make"):
+    Path("Makefile").write_text("include $(wildcard out/*.d)\n%.o: ; cc\n%.stage: ; cc\n")
+    goals = [f"out/{number}.stage" for number in range(999, CHAIN, 1000)]
+    with open("make.db", "w") as database:
+        english = {**os.environ, "LC_ALL": "C"}
+        subprocess.run(["make", "-pqkr", *goals], stdout=database, stderr=subprocess.DEVNULL, env=english)
+
+    command = [os.environ["PROGRAM"], "--make", "make.db"]
+    by_make = subprocess.run(command, capture_output=True, text=True, timeout=60)
+    assert by_make.returncode == 1, by_make.stderr
+    findings = [sorted(line.split(";")[0] for line in each.stdout.splitlines() if line.startswith(" "))
+                for each in (survey, by_make)]
+    assert findings[0] == findings[1]
