@@ -29,11 +29,10 @@ const exit_no_survey = 2
 // Exits with 0 for no trouble, 1 for trouble, and 2 if it can't tell.
 data Options {
   lists: List<cli.FileOrDash>,
-  // survey the database that make printed to FILE, or - for standard input
-  make: List<cli.FileOrDash>,
-  directory: cli.File?,  // the folder that the names in the lists or the database start from
-  now: time.Timestamp?,  // judge as if it were TIME, such as 2027-01-08T12:00:00Z
-  roots: Bool,           // list every root of the trouble, and leave out the chains
+  make: cli.FileOrDash?,  // survey the database that make printed to FILE
+  directory: cli.File?,   // the folder that the names in the lists or the database start from
+  now: time.Timestamp?,   // judge as if it were TIME, such as 2027-01-08T12:00:00Z
+  roots: Bool,            // list every root of the trouble, and leave out the chains
 }
 
 Options is cli.Cli {
@@ -107,15 +106,29 @@ fn folder_of(printed: database.Database) -> Path {
   disk.as_path(folder)
 }
 
-fn run(options: Options) -> u8 {
-  Subject { project, scope, now } = match (options.make.size, options.lists.size) {
-    (0, 0) => fail NoSurvey { message: "expected a LIST, or --make FILE (see --help)" }
-    (0, _) => from_lists(options)
-    (1, 0) => from_database(options, options.make[0])
-    (1, _) => fail NoSurvey { message: "--make can't be given with a LIST" }
-    else => fail NoSurvey { message: "--make can't be given more than once" }
+fn subject(options: Options) -> Subject {
+  file = options.make else {
+    if options.lists.is_empty() {
+      fail NoSurvey { message: "expected a LIST, or --make FILE (see --help)" }
+    }
+
+    return from_lists(options)
   }
 
+  if not options.lists.is_empty() {
+    fail NoSurvey { message: "--make can't be given with a LIST" }
+  }
+
+  // The parser would keep the last, and the other build would seem to have been surveyed.
+  if Env.args().count(argument => argument.cut('=').0 == "--make") > 1 {
+    fail NoSurvey { message: "--make can't be given more than once" }
+  }
+
+  from_database(options, file)
+}
+
+fn run(options: Options) -> u8 {
+  Subject { project, scope, now } = subject(options)
   found = Survey(project, now)
   wording = Report { files: project.files, now }
   io.with_stdout(print => {

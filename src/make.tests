@@ -213,6 +213,7 @@ test "a database that can't be surveyed whole exits with 2, and says why" with s
 test "--make is given once, and with no LIST" with scenarios {
   (arguments, message): (Str, Str) = each(
     ("--make - --make -", "--make can't be given more than once"),
+    ("--make=x.db --make -", "--make can't be given more than once"),
     ("--make - a.d", "--make can't be given with a LIST"),
     ("--make x.db", "x.db: no such file or folder"),
   )
