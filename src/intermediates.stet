@@ -8,44 +8,102 @@ pub fn passed_over(files: [Need], exists: [Bool]) -> List<Bool> {
 
   // Only a missing intermediate file with a recipe is passed over, and never a goal.
   claim every id in 0..files.size {
-    if result[id] {
-      not exists[id]
-        and files[id].is_intermediate
-        and files[id].recipe is not :unstated
-        and not files[id].is_goal
-        and not files[id].is_phony
-    }
+    if result[id] { is_dispensable(files[id], exists[id]) }
   }
 
-  // Nothing is passed over that's needed to make a missing file, or for a phony target.
+  // Such a file is passed over just if each of its users exists or is passed over too.
   claim every user in 0..files.size {
-    if not result[user] and (files[user].is_phony or not exists[user]) {
-      keeps_inputs(files[user], result)
+    if is_missed(files, exists, result, user) { keeps_inputs(files[user], result) }
+  }
+
+  claim every id in 0..files.size {
+    if is_dispensable(files[id], exists[id]) and not result[id] {
+      has_missed_user(files, exists, result, id)
     }
   }
 
   var is_passed = List.filled_by(files.size, id => may_be_passed_over(files[id], exists[id]))
   var pending = List<Size>()
   for id, file in files {
+    invariant every user in pending { is_missed(files, exists, is_passed, user) }
+    invariant every user in 0..id {
+      if is_missed(files, exists, is_passed, user) { pending.has(user) }
+    }
+
     if not is_passed[id] and (file.is_phony or not exists[id]) { pending.push(id) }
   }
 
   while pending.pop() is some(user) {
-    for input in files[user].inputs + files[user].order_only {
-      if is_passed[input] {
-        is_passed[input] = false
-        pending.push(input)
+    invariant is_passed.size == files.size
+    invariant every id in 0..files.size {
+      if is_passed[id] { is_dispensable(files[id], exists[id]) }
+    }
+
+    invariant every id in pending { is_missed(files, exists, is_passed, id) }
+    invariant every id in 0..files.size {
+      if is_missed(files, exists, is_passed, id) {
+        pending.has(id) or keeps_inputs(files[id], is_passed)
       }
     }
+
+    invariant every id in 0..files.size {
+      if is_dispensable(files[id], exists[id]) and not is_passed[id] {
+        has_missed_user(files, exists, is_passed, id)
+      }
+    }
+
+    keep(files[user].inputs + files[user].order_only, edit is_passed, edit pending)
   }
 
   is_passed
+}
+
+// Stops passing over these files, and adds each that was passed over to `pending`.
+fn keep(inputs: [Size], edit is_passed: List<Bool>, edit pending: List<Size>) {
+  claim is_passed.size == old is_passed.size
+  claim every input in inputs { input < is_passed.size }
+  claim every id in 0..is_passed.size {
+    is_passed[id] == ((old is_passed)[id] and not inputs.has(id))
+  }
+
+  claim every id: Size {
+    pending.has(id) == ((old pending).has(id) or (inputs.has(id) and (old is_passed)[id]))
+  }
+
+  for input in inputs {
+    if is_passed[input] {
+      is_passed[input] = false
+      pending.push(input)
+    }
+  }
 }
 
 fn may_be_passed_over(file: Need, exists: Bool) -> Bool {
   file.is_intermediate
     and file.recipe is not :unstated
     and not (exists or file.is_goal or file.is_phony)
+}
+
+spec fn is_dispensable(file: Need, exists: Bool) -> Bool {
+  not exists
+    and file.is_intermediate
+    and file.recipe is :idle | :command
+    and not file.is_goal
+    and not file.is_phony
+}
+
+// This file neither exists nor is passed over. A phony target never exists.
+spec fn is_missed(files: [Need], exists: [Bool], is_passed: [Bool], id: Int) -> Bool {
+  0 <= id < min(files.size, min(exists.size, is_passed.size))
+    and not is_passed[id]
+    and (files[id].is_phony or not exists[id])
+}
+
+spec fn has_missed_user(files: [Need], exists: [Bool], is_passed: [Bool], id: Size) -> Bool {
+  any user in 0..files.size {
+    is_missed(files, exists, is_passed, user)
+      and (files[user].inputs + files[user].order_only).has(id)
+  }
 }
 
 spec fn keeps_inputs(user: Need, is_passed: [Bool]) -> Bool {
