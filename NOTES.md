@@ -2,8 +2,8 @@
 
 ## Open questions
 1. Should a missing intermediate file without a recipe be passed over too? Under a bare `.SECONDARY:`, make
-   doesn't miss a `FORCE` that isn't phony, or a deleted header with an empty rule. The ticket calls such
-   a file ordinary, so it's named as a root, though make rebuilds nothing for it.
+   doesn't miss a `FORCE` that isn't phony, or a deleted source or header. The ticket calls such a file
+   ordinary, so it's named as a root, though make leaves its users alone while they're up to date.
 2. Should a file be passed over if one of its users is about to be rebuilt? Make then makes it after all,
    and may rebuild its other users for that. The ticket passes it over, so those aren't listed.
 
@@ -72,6 +72,7 @@ Databases (`--make`):
 - A target also has the inputs of the others that its recipe makes, by `&:` or by a pattern, as in make.
 - A missing target without a recipe is treated as if its recipe did nothing. One that exists isn't an
   output, and its inputs are only order-only.
+- A file that only has `.DEFAULT`'s recipe is an output, unless it's dated ahead. Then it's an input to touch.
 - A missing intermediate file that has a recipe is passed over if each of its users exists or is passed
   over too. It isn't counted or listed, and its users take its inputs, which are order-only if either
   dependency was. A goal, a makefile or a phony target is never passed over, and a phony user doesn't exist.

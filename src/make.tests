@@ -97,6 +97,18 @@ test "a target without a recipe never appears, or else is no output" with scenar
     """)
 }
 
+test "a file that's dated ahead is to be touched if no rule of its own makes it" with scenarios {
+  header =
+    each(Entry { rule: "a.h: b.h", seen: :found }, Entry { ..source("a.h"), recipe: "by .DEFAULT" })
+  text = for_goal("a.o", [rule("a.o: a.h"), header, source("b.h")])
+  scenarios.run(main.main, autostart: false, () => {
+    for name in ["a.h", "b.h"] { scenarios.write_file(name, "\n") }
+    report = run_command("--now 1970-01-01T00:00:00Z -C . --make -", input: text).stdout
+    expect report.contains("(1)\n  Inputs dated in the future. Touch each.\n    a.h (")
+    expect not report.contains("Remove") and not report.contains("b.h")
+  })
+}
+
 test "a goal without a recipe is no trouble" with scenarios {
   text = for_goal("all", [Entry { rule: "all: fw.bin" }, rule("fw.bin:")])
   expect_survey(text, ["fw.bin"], exit_code: 0, report: """

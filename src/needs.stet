@@ -49,8 +49,15 @@ pub fn Needs.examine(self, folder: Path) -> Examined {
   Examined { files, sightings, displaced }
 }
 
-// Make remakes a file in the build's own folder, wherever it found the old one.
 pub fn Examined.project(take self, now: Time) -> Project {
+  // Make gives .DEFAULT's recipe to every source. Nobody must be told to remove one for its date.
+  for id, sighting in @sightings {
+    if not @files[id].is_target and sighting.status?.modified is some(date) and date > now {
+      @files[id].recipe = :unstated
+    }
+  }
+
+  // Make remakes a file in the build's own folder, wherever it found the old one.
   if not @displaced.is_empty() {
     as_found = to_project(@files, @sightings)
     steps = build.predict(as_found.files, as_found.files.map(file => file.modified()), now)
