@@ -24,6 +24,8 @@ Assumptions:
 - The tool is GNU `make -k`. With lists, it has no built-in rules, and it's asked for every output. So the
   lists name every input, and a missing one that no rule mentions stops its outputs from being built.
 - With a database, make is asked for the same goals, and applies the same rules, as when it printed it.
+  It treats an intermediate file that isn't passed over like any other, and rebuilds nothing on account of
+  one that is. The open questions say where it doesn't.
 - Make looks at a link before it rebuilds the link's target, rebuilds that target after the link's other
   inputs, and builds an output before anything that uses it by another name.
 - A recipe writes its output, at this machine's time, and nothing else, even with `&:`. The exceptions
