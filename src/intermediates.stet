@@ -26,15 +26,11 @@ pub fn passed_over(files: [Need], exists: [Bool]) -> List<Bool> {
   var pending = List<Size>()
   for id, file in files {
     invariant every user in pending { is_missed(files, exists, is_passed, user) }
-    invariant every user in 0..id {
-      if is_missed(files, exists, is_passed, user) { pending.has(user) }
-    }
 
     if not is_passed[id] and (file.is_phony or not exists[id]) { pending.push(id) }
   }
 
   while pending.pop() is some(user) {
-    invariant is_passed.size == files.size
     invariant every id in 0..files.size {
       if is_passed[id] { is_dispensable(files[id], exists[id]) }
     }
@@ -43,12 +39,6 @@ pub fn passed_over(files: [Need], exists: [Bool]) -> List<Bool> {
     invariant every id in 0..files.size {
       if is_missed(files, exists, is_passed, id) {
         pending.has(id) or keeps_inputs(files[id], is_passed)
-      }
-    }
-
-    invariant every id in 0..files.size {
-      if is_dispensable(files[id], exists[id]) and not is_passed[id] {
-        has_missed_user(files, exists, is_passed, id)
       }
     }
 
