@@ -1,23 +1,26 @@
 # Notes
 
 ## Open questions
-1. Should a missing intermediate file without a recipe be passed over too? Under a bare `.SECONDARY:`, make
-   doesn't miss a `FORCE` that isn't phony, or a deleted source or header. The ticket calls such a file
-   ordinary, so it's named as a root, though make leaves its users alone while they're up to date.
-2. Should a file be passed over if one of its users is about to be rebuilt? Make then makes it after all,
-   and may rebuild its other users for that. The ticket passes it over, so those aren't listed.
+1. Should an endless rebuild leave the report if it has an accepted cause and another one? For now it stays,
+   under the other root, if that never expires either (rule 3). If the other is a future date, it leaves, since
+   it won't stop at that date (rule 5). That date is still named as a root.
+2. Should accepting a target also excuse a circle that one of its dependencies closes? For now the circle stays
+   a root, since it may rebuild the other files in it forever, and the report has no other sign of that (rule 3).
 
 ## Rules that must always hold
 1. Nothing of mine is built, written or touched.
 2. Every rebuild that's predicted comes with a chain of real times, or a missing file.
 3. No rebuild is overlooked, and a healthy build is never accused, for every build that fits the
    assumptions below. With a database, that's for make's goals, and apart from the files passed over.
+   The endless rebuilds that I've accepted aren't listed.
 4. An output dated in the future is reported as able to hide edits, and so is everything made from it.
 5. I'm never told that a problem expires sooner than it does.
 6. Every problem is traced to a file that the report names as a root.
 7. A list that can't be understood, or a file that can't be examined, is never guessed at.
 8. A database is never surveyed in part. Unless it's refused, no dependency that the goals need is lost,
    and none is invented.
+9. Accepting a target changes what I'm shown, never what make is predicted to do.
+10. Without `--accept`, nothing is accepted, and the report has no trace of the option.
 
 ## Other rules
 Assumptions:
@@ -25,7 +28,7 @@ Assumptions:
   lists name every input, and a missing one that no rule mentions stops its outputs from being built.
 - With a database, make is asked for the same goals, and applies the same rules, as when it printed it.
   It treats an intermediate file that isn't passed over like any other, and rebuilds nothing on account of
-  one that is. The open questions say where it doesn't.
+  one that is. README.md's limits say where it doesn't.
 - Make looks at a link before it rebuilds the link's target, rebuilds that target after the link's other
   inputs, and builds an output before anything that uses it by another name.
 - A recipe writes its output, at this machine's time, and nothing else, even with `&:`. The exceptions
@@ -78,6 +81,8 @@ Databases (`--make`):
 - A missing intermediate file that has a recipe is passed over if each of its users exists or is passed
   over too. It isn't counted or listed, and its users take its inputs, which are order-only if either
   dependency was. A goal, a makefile or a phony target is never passed over, and a phony user doesn't exist.
+  Nothing is predicted on its account, even if one of its users is about to be rebuilt.
+- A missing file without a recipe is never passed over, even under a bare `.SECONDARY:`.
 - A file that make found through VPATH is surveyed where it was found. But if the next build remakes it,
   it counts as missing from the build's own folder, since make writes it there.
 
@@ -127,3 +132,17 @@ Findings:
   up doesn't count. It's named once, with the first such output that the lists mention, even as an input.
   An output that's a link is in the folder that holds the link.
 - An ordinary rebuild, after an edit or of a missing output, is listed but isn't trouble.
+
+Accepted targets (`--accept`):
+- A target may be accepted if it's phony, or is missing and its rules do nothing, even if it isn't a root, can't
+  be built, or may be written by an input's recipe. In a list, a target with inputs and no recipe is taken to be
+  made, so it's refused.
+- NAME has to be the name that the report shows, and not a second name or one with `./`. Control characters all
+  look alike there, so they match each other. Each NAME that's refused is named.
+- The accepted targets are named after all the other opening lines, once each, in the order given.
+- An accepted target leaves the roots, also as a folder that its own outputs depend on. A circle stays.
+- An endless rebuild that's put down to an accepted target is put down to another root that causes it and never
+  expires, or else isn't listed at all, even as rebuilt once. Every other finding stays, with its expiry.
+- Accepting never adds a root, or removes another. So a link that an accepted target forces isn't named for
+  staying older than an input, and a missing target behind an accepted one has to be accepted too.
+- If an ordinary rebuild is for a link whose own line is left out, its line says where that link leads.
