@@ -1,4 +1,5 @@
 // Finds the outputs that are rebuilt over and over, and works out when each would stop.
+import ./accepted { Accepted }
 import ./findings { Expiry, Finding, Reason, Root, lasts_as_long, lasts_until, longest }
 import ./forecast { Forecast }
 import ./project { Id, is_ordered }
@@ -52,6 +53,19 @@ pub fn repeats(outlook: Forecast) -> Repeats {
   }
 
   found
+}
+
+// Leaves out the rebuilds that are put down to an accepted target.
+pub fn Repeats.apart_from(self, meant: Accepted) -> Repeats {
+  var left = copy self
+  for id in 0..@already.size {
+    if (@already[id] else @later[id]) is some(finding) and meant.excuses(finding.root) {
+      left.already[id] = none
+      left.later[id] = none
+    }
+  }
+
+  left
 }
 
 fn repeat(outlook: Forecast, id: Id, pressures: [Finding?]) -> Finding? {

@@ -1,9 +1,10 @@
-// skew [-C DIR] [--now TIME] [--roots] LIST...
-// skew [-C DIR] [--now TIME] [--roots] --make FILE
+// skew [-C DIR] [--now TIME] [--roots] [--accept NAME]... LIST...
+// skew [-C DIR] [--now TIME] [--roots] [--accept NAME]... --make FILE
 import cli
 import io
 import system
 import time
+import ./accepted { Accepted, Refusal }
 import ./catalog { Catalog }
 import ./database
 import ./depfile
@@ -33,10 +34,16 @@ data Options {
   directory: cli.File?,   // the folder that the names in the lists or the database start from
   now: time.Timestamp?,   // judge as if it were TIME, such as 2027-01-08T12:00:00Z
   roots: Bool,            // list every root of the trouble, and leave out the chains
+  // take the phony or missing target NAME, and the rebuilds it forces, as meant
+  accept: List<Text>,
 }
 
 Options is cli.Cli {
-  lists as "LIST", make as "--make FILE", directory as "-C --directory DIR", now as "--now TIME"
+  lists as "LIST",
+  make as "--make FILE",
+  directory as "-C --directory DIR",
+  now as "--now TIME",
+  accept as "--accept NAME"
 }
 
 data NoSurvey { message: Text }
@@ -129,10 +136,15 @@ fn subject(options: Options) -> Subject {
 
 fn run(options: Options) -> u8 {
   Subject { project, scope, now } = subject(options)
-  found = Survey(project, now)
+  meant = Accepted(project.files, options.accept)
+  found = Survey(project, now, meant)
   wording = Report { files: project.files, now }
   io.with_stdout(print => {
-    print(wording.summary(found, names_all: options.roots, scope: scope))
+    print(wording.summary(found, names_all: options.roots, scope: Scope {
+      ..scope,
+      accepted: meant.names,
+    }))
+
     if not options.roots { print(wording.chains(found)) }
   })
 
@@ -144,6 +156,7 @@ fn main() -> u8 {
   run(options) catch e {
     message = match e {
       NoSurvey(refusal) => refusal.message
+      Refusal(refusal) => refusal.message
       printout.Problem(problem) => problem.message
       database.Unclear(unclear) => "the database is unclear about {unclear.what}"
       goals.Problem(problem) => problem.message()

@@ -9,11 +9,12 @@ const few_roots = 5
 
 pub data Report { files: [File], now: Time }
 
-// How much of the build the survey was given.
+// How much of the build the survey was given, and what it was told is meant.
 pub data Scope {
   unsearched: List<Text> = [],  // the links that the search for lists kept out of
   goals: List<Text> = [],
   databases: Int = 0,
+  accepted: List<Text> = [],
 }
 
 table fault_heading(fault: Fault) -> Str {
@@ -65,6 +66,8 @@ pub fn Report.summary(self, found: Survey, names_all: Bool, scope: Scope = Scope
   if rounded > 0 {
     text.add("{rounded.with_noun("time is", "times are")} rounded to whole seconds.\n")
   }
+
+  if not scope.accepted.is_empty() { text.add("Accepted as meant: {scope.accepted.join(" ")}\n") }
 
   if found.roots.is_empty() { return text + "No trouble found.\n" }
 

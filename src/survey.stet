@@ -1,4 +1,5 @@
 // Puts all the findings about a project together, and names their roots.
+import ./accepted { Accepted }
 import ./endless
 import ./findings { Fault, Finding, Reason, Root, ends_no_sooner, is_named, lasts_until }
 import ./forecast { Forecast }
@@ -18,7 +19,7 @@ pub data Survey {
   routine: List<(Id, Reason)>,  // the rebuilds that aren't a sign of trouble
 }
 
-pub fn Survey.new(surveyed: Project, now: Time) -> Survey {
+pub fn Survey.new(surveyed: Project, now: Time, meant: Accepted = Accepted {}) -> Survey {
   // Each finding's root is named, and lasts at least as long as the finding.
   claim every each in result.sections {
     every finding in each.findings { is_named(result.roots, finding.root) }
@@ -44,9 +45,10 @@ pub fn Survey.new(surveyed: Project, now: Time) -> Survey {
   repeats = endless.repeats(outlook)
   needless = next_build.needless(outlook)
   able_to_hide = hiding.around_circles(files, surveyed.circular, hiding.able_to_hide(outlook))
+  unmeant = repeats.apart_from(meant)
   sections: List<Section> = [
-    section(:repeating, files, repeats.already),
-    section(:repeating_later, files, repeats.later),
+    section(:repeating, files, unmeant.already),
+    section(:repeating_later, files, unmeant.later),
     section(:stale, files, stale.left_behind(outlook, repeats.is_due)),
     section(:tied, files, stale.tied(outlook, repeats.is_due)),
     section(:hiding, files, able_to_hide),
@@ -61,7 +63,8 @@ pub fn Survey.new(surveyed: Project, now: Time) -> Survey {
   }
 
   blamed = sections.flat_map(each => each.findings.map(finding => finding.root))
-  Survey { roots: rank(evident_roots(outlook, surveyed) + blamed), sections, routine }
+  evident = evident_roots(outlook, surveyed).filter(root => not meant.excuses(root))
+  Survey { roots: rank(evident + blamed), sections, routine }
 }
 
 // Lists the findings, apart from those about phony targets that no chain passes through.
