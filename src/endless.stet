@@ -55,14 +55,27 @@ pub fn repeats(outlook: Forecast) -> Repeats {
   found
 }
 
-// Leaves out the rebuilds that are put down to an accepted target.
-pub fn Repeats.apart_from(self, meant: Accepted) -> Repeats {
+// Leaves out the rebuilds that are put down to an accepted target, unless another root would keep
+// them going for good. They're then put down to that root. A future date won't do, since its expiry
+// would be too soon for them.
+pub fn Repeats.apart_from(self, outlook: Forecast, meant: Accepted) -> Repeats {
   var left = copy self
-  for id in 0..@already.size {
-    if (@already[id] else @later[id]) is some(finding) and meant.excuses(finding.root) {
-      left.already[id] = none
-      left.later[id] = none
+  var lasting = List<Finding?>()  // the pressures that never end, and aren't meant
+  for id, file in outlook.files {
+    var finding = @already[id] else @later[id]
+    if finding is some(blamed) and meant.excuses(blamed.root) {
+      finding = longest(lasting, file.inputs).map(driver => Finding {
+        file: id,
+        reason: driven_by(outlook, id, driver),
+        root: driver.root,
+      })
+
+      if @already[id] is none { left.later[id] = finding } else { left.already[id] = finding }
     }
+
+    own = pressure(outlook, id, finding, lasting)
+    is_lasting = own?.root is some(root) and root.expiry is :permanent and not meant.excuses(root)
+    lasting.push(if is_lasting { own } else { none })
   }
 
   left

@@ -274,3 +274,45 @@ test "a target that exists is an ordinary output, though its recipe does nothing
   ])
   expect result.roots.is_empty() and result.routine == [(1, :older_than(0))]
 }
+
+fn accepting(target: Id, files: [File]) -> Survey {
+  Survey(Project { files }, now, Accepted { targets: Set.of([target]) })
+}
+
+test "a rebuild stays if a root that isn't accepted forces it too, whichever input comes first" {
+  result = accepting(0, [
+    file("FORCE", :phony, none),
+    file("gone.h", :placeholder, none),
+    file("build_id.h", :output, at(-9), [0]),
+    file("a.o", :output, at(-8), each([2, 1], [1, 2])),
+    file("a.elf", :output, at(-7), each([2, 3], [3, 2])),
+    file("a.bin", :output, at(10), each([2, 4], [4, 2])),
+  ])
+  expect result.reasons(:repeating) == [(3, :input_absent(1)), (4, :input_repeats(3))]
+  expect result.reasons(:repeating_later) == [(5, :input_repeats(4))]
+  expect (result.found(:repeating) + result.found(:repeating_later)).all(
+    finding => finding.root == Root { file: 1, fault: :vanished_input, expiry: :permanent }
+  )
+}
+
+test "a rebuild that an accepted target forces isn't said to stop at a future date" {
+  result = accepting(0, [
+    file("FORCE", :phony, none),
+    file("a.h", :source, at(10)),
+    file("a.o", :output, at(-9), [1, 0]),
+    file("b.o", :output, at(-9), [1]),
+  ])
+  expect result.expiries(:repeating) == [(3, :at(at(10)))] and result.routine.is_empty()
+  expect result.roots == [Root { file: 1, fault: :future_input, expiry: :at(at(10)) }]
+}
+
+test "a future output still misses the rebuilds that an accepted target forces" {
+  result = accepting(0, [
+    file("FORCE", :phony, none),
+    file("a.o", :output, at(-9), [0]),
+    file("a.elf", :output, at(10), [1]),
+  ])
+  expect result.found(:repeating).is_empty() and result.found(:repeating_later).is_empty()
+  expect result.reasons(:stale) == [(2, :misses_rebuild(1))]
+  expect result.roots == [Root { file: 2, fault: :future_output, expiry: :at(at(10)) }]
+}
