@@ -140,7 +140,8 @@ Accepted targets (`--accept`):
 - NAME has to be the name that the report shows, and not a second name or one with `./`. Control characters all
   look alike there, so they match each other. Each NAME that's refused is named.
 - The accepted targets are named after all the other opening lines, once each, in the order given.
-- An accepted target leaves the roots, also as a folder that its own outputs depend on. A circle stays.
+- An accepted target leaves the roots, also as a folder that its own outputs depend on, or as a dangling link
+  that would stay older than an input. A circle stays.
 - An endless rebuild that's put down to an accepted target is put down to another root that causes it and never
   expires, or else isn't listed at all, even as rebuilt once. Every other finding stays, with its expiry.
 - Accepting never adds a root, or removes another. So a link that an accepted target forces isn't named for

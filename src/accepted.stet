@@ -46,8 +46,8 @@ fn why_refused(name: Str, is_covered: Bool) -> Text {
   "can't accept {name}: it's neither phony nor a missing target whose rules do nothing"
 }
 
-// Whether this root is an accepted target that forces rebuilds. A circle is the fault of one
+// Whether this root is an accepted target. A circle is the fault of one
 // dependency, whichever file it's named by.
 pub fn Accepted.excuses(self, root: Root) -> Bool {
-  root.fault is :phony_input | :vanished_input | :own_folder(_) and @targets.has(root.file)
+  root.fault is not :circular(_) and @targets.has(root.file)
 }

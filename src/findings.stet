@@ -34,6 +34,7 @@ pub type Reason =
   | older_than(Id)
   | input_absent(Id)
   | input_rebuilt(Id)
+  | target_rebuilt(Id)  // That input is a link, and the chain goes on where it leads.
   | input_unavailable(Id)
   | input_ahead(Id)
   | input_repeats(Id)
@@ -54,7 +55,7 @@ pub fn Reason.input(self) -> Id? {
     :input_unavailable(input) | :made_from(input) => input
     :misses_rebuild(input) | :misses_edit(input) | :ties_with(input) => input
     :input_ahead(input) | :input_repeats(input) | :input_will_repeat(input) => input
-    :lags_behind(input) => input
+    :lags_behind(input) | :target_rebuilt(input) => input
   }
 }
 

@@ -149,6 +149,7 @@ fn Report.evidence(self, id: Id, reason: Reason) -> Text {
     :older_than(input) => "is older than {@described(input)}"
     :input_absent(input) => "depends on {@described(input)}, which never appears"
     :input_rebuilt(input) => "depends on {@name(input)}, which is rebuilt"
+    :target_rebuilt(input) => "depends on {@followed(input)}, which is rebuilt"
     :input_unavailable(input) => "needs {@described(input)}, which can't be made"
     :input_ahead(input) => "depends on {@described(input)}, which is dated in the future"
     :input_repeats(input) => "depends on {@followed(input)}, which keeps being rebuilt"

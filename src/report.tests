@@ -1,6 +1,8 @@
 // Reads the printed reports of random projects as a person would, and checks what they say against
 // the files and the model of make.
+import random
 import time
+import ./accepted { Accepted }
 import ./machine { Machine, for_random_projects }
 import ./project { Project }
 import ./samples { at, now }
@@ -33,8 +35,8 @@ fn as_on_disk(file: File) -> Text {
   "{with_target(file)} ({if file.role is :phony { "phony" } else { state }})"
 }
 
-fn read(files: [File]) -> Reading {
-  found = Survey(Project { files }, now)
+fn read(files: [File], meant: Accepted = Accepted {}) -> Reading {
+  found = Survey(Project { files }, now, meant)
   wording = Report { files, now }
   printed = wording.summary(found, names_all: true) + wording.chains(found)
 
@@ -331,6 +333,83 @@ test "each root is what it's called, and each future date that's compared is a r
         date = reading.files[ahead].modified()
         if reading.files[ahead].role is :phony or not is_before(now, date) { continue }
         expect reading.roots.any(root => root.file == ahead and not is_before(root.end(), date))
+      }
+    }
+  })
+}
+
+// Passes on each report, the same with some targets accepted, and those targets.
+fn for_accepting(seed: u32, check: fn(Reading, Reading, Set<Id>)) {
+  var rng = random.new(seed)
+  for_reports(seed, whole => {
+    var chosen = List<Id>()
+    for id, file in whole.files {
+      does_nothing = file.role is :placeholder or file.recipe is :idle
+      can_force = file.role is :phony or (file.status is none and does_nothing)
+      if can_force and rng.below(3) > 0 { chosen.push(id) }
+    }
+
+    meant = Accepted(whole.files, chosen.map(id => "f{id}"))
+    check(whole, read(whole.files, meant), Set.of(chosen))
+  })
+}
+
+fn Line.is_endless(self) -> Bool { @heading.starts_with("REBUILT BY EVERY BUILD") }
+
+test "after accepting, each line is still true, and each chain ends at a named root" (seed: u32) {
+  for_accepting(seed, (_, reading, _) => {
+    facts = Facts(reading.files)
+    expect reading.links.filter(line => not facts.bear_out(line)) == []
+    expect reading.links.filter(line => not reading.has_whole_chain(line)) == []
+    named = reading.roots.map(line => line.file)
+    expect reading.links.all(line => if line.root is some(root) { named.has(root) } else { true })
+  })
+}
+
+test "accepting only takes away those roots, and lines about endless rebuilds" (seed: u32) {
+  for_accepting(seed, (whole, reading, chosen) => {
+    others = whole.roots.filter(root => not chosen.has(root.file))
+    expect reading.roots.size == others.size and others.all(root => reading.roots.has(root))
+
+    // A line may come to show where its input leads.
+    kept = whole.links.filter(line => not line.is_endless())
+    expect reading.links
+        .filter(line => not line.is_endless())
+        .map(line => Line { ..line, behind: none })
+      == kept.map(line => Line { ..line, behind: none })
+
+    for line in reading.links {
+      expect whole.links.any(
+        before => (before.file, before.heading, before.expiry)
+          == (line.file, line.heading, line.expiry)
+      )
+    }
+  })
+}
+
+test "an endless rebuild is left out just if only accepted targets keep it going" (seed: u32) {
+  for_accepting(seed, (whole, reading, chosen) => {
+    // What make would go on rebuilding, long after every date, if those targets were old files.
+    var model = Facts(whole.files).after_first
+    for id in chosen {
+      if model.stat(id) is not none or model.files[id].role is :link(_) { continue }
+      model.files[id].role = :source
+      model.dates[id] = at(-99)
+    }
+
+    model.clock = at(9999)
+    for _ in 0..2 { _ = model.make() }
+    unmeant = model.make()
+
+    listed = reading.listed("REBUILT BY EVERY BUILD")
+    for line in whole.links.filter(line => line.is_endless()) {
+      if line.root is some(root) and not chosen.has(root) {
+        expect reading.links.has(line)
+      } else if whole.files[line.file].role is :link(_) {
+        // It may also stay older than an input, which isn't named while it's forced (NOTES.md).
+        expect unmeant.has(line.file) or not listed.has(line.file)
+      } else {
+        expect (line, listed.has(line.file)) == (line, unmeant.has(line.file))
       }
     }
   })

@@ -59,7 +59,16 @@ pub fn Survey.new(surveyed: Project, now: Time, meant: Accepted = Accepted {}) -
   var routine = List<(Id, Reason)>()
   for id in 0..files.size {
     if repeats.already[id] is not none or needless[id] is not none { continue }
-    if next_build.rebuild_reason(outlook, id) is some(reason) { routine.push((id, reason)) }
+    var reason = next_build.rebuild_reason(outlook, id) else continue
+
+    // A link that's forced doesn't force its users, so their chains have to go on without its line.
+    if reason is :input_rebuilt(input)
+        and repeats.already[input] is not none
+        and unmeant.already[input] is none {
+      reason = :target_rebuilt(input)
+    }
+
+    routine.push((id, reason))
   }
 
   blamed = sections.flat_map(each => each.findings.map(finding => finding.root))

@@ -316,3 +316,22 @@ test "a future output still misses the rebuilds that an accepted target forces" 
   expect result.reasons(:stale) == [(2, :misses_rebuild(1))]
   expect result.roots == [Root { file: 2, fault: :future_output, expiry: :at(at(10)) }]
 }
+
+test "an ordinary rebuild's chain goes on past a link whose own line is left out" {
+  result = accepting(0, [
+    file("FORCE", :phony, none),
+    file("a.so.1", :output, none),
+    file("a.so", :link(1), none, [0, 1]),
+    file("app", :output, at(-9), [2]),
+  ])
+  expect result.roots.is_empty() and result.routine == [(1, :missing), (3, :target_rebuilt(2))]
+}
+
+test "an accepted target is no root as a dangling link that would stay older than an input" {
+  result = accepting(2, [
+    file("a.conf", :source, at(10)),
+    file("a.so.1", :output, none),
+    File { ..file("a.so", :link(1), none, [0, 1]), recipe: :idle },
+  ])
+  expect result.roots.map(root => root.file) == [0] and result.found(:repeating).is_empty()
+}
