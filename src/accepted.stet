@@ -11,6 +11,19 @@ pub data Accepted {
 pub data Refusal { message: Text }
 
 pub fn Accepted.new(files: [File], given: [Text]) -> Accepted {
+  // Only a phony target, or a missing one that has no command, is ever accepted.
+  claim if succeeds {
+    every id in result.targets {
+      files.get(id) is some(file)
+        and (file.role is :phony
+          or (file.status is none
+            and file.role is not :source
+            and (file.role is :placeholder or file.recipe is :idle)))
+    }
+  }
+
+  claim if given.is_empty() { succeeds and result.targets.is_empty() }
+
   if given.is_empty() { return Accepted {} }
 
   names = Set.of(given.map(name => printf.replace_control_chars(name)))

@@ -59,6 +59,13 @@ pub fn repeats(outlook: Forecast) -> Repeats {
 // them going for good. They're then put down to that root. A future date won't do, since its expiry
 // would be too soon for them.
 pub fn Repeats.apart_from(self, outlook: Forecast, meant: Accepted) -> Repeats {
+  require @already.size == outlook.files.size, @later.size == outlook.files.size
+  claim result.already.size == @already.size and result.later.size == @later.size
+  claim every id in 0..@already.size {
+    is_fairly_shown(@already[id], result.already[id], meant.targets)
+      and is_fairly_shown(@later[id], result.later[id], meant.targets)
+  }
+
   var left = copy self
   var lasting = List<Finding?>()  // the pressures that never end, and aren't meant
   for id, file in outlook.files {
@@ -178,6 +185,15 @@ spec fn outlasts_input(outlook: Forecast, found: Repeats, id: Id, input: Id) -> 
   outlook.files[input].role is not :output
     or (driver.root.expiry is :at(end) and end <= own_date)
     or lasts_as_long(found.about(id), driver)
+}
+
+// A finding is shown as it was found, unless it's put down to an accepted target. Even then, it's
+// never said to expire. None is invented.
+spec fn is_fairly_shown(found: Finding?, shown: Finding?, targets: Set<Id>) -> Bool {
+  shown == found
+    or (found is some(finding)
+      and targets.has(finding.root.file)
+      and (if shown is some(other) { other.root.expiry is :permanent } else { true }))
 }
 
 spec fn future_source_date(outlook: Forecast, id: Id) -> Time? {
