@@ -34,8 +34,7 @@ data Options {
   directory: cli.File?,   // the folder that the names in the lists or the database start from
   now: time.Timestamp?,   // judge as if it were TIME, such as 2027-01-08T12:00:00Z
   roots: Bool,            // list every root of the trouble, and leave out the chains
-  // take the phony or missing target NAME, and the rebuilds it forces, as meant
-  accept: List<Text>,
+  accept: List<Text>,     // take it as meant that the target NAME forces rebuilds
 }
 
 Options is cli.Cli {
@@ -139,12 +138,9 @@ fn run(options: Options) -> u8 {
   meant = Accepted(project.files, options.accept)
   found = Survey(project, now, meant)
   wording = Report { files: project.files, now }
+  opening = Scope { ..scope, accepted: meant.names }
   io.with_stdout(print => {
-    print(wording.summary(found, names_all: options.roots, scope: Scope {
-      ..scope,
-      accepted: meant.names,
-    }))
-
+    print(wording.summary(found, names_all: options.roots, scope: opening))
     if not options.roots { print(wording.chains(found)) }
   })
 

@@ -53,3 +53,14 @@ if shutil.which("make"):
     findings = [sorted(line.split(";")[0] for line in each.stdout.splitlines() if line.startswith(" "))
                 for each in (survey, by_make)]
     assert findings[0] == findings[1]
+
+# With that date mended, a FORCE behind the same header rebuilds as much, unless it's accepted.
+create(headers[0], PAST)
+Path("out/force.d").write_text(f"{headers[0]}: FORCE\nFORCE:\n")
+forced, accepted = (
+    subprocess.run([os.environ["PROGRAM"], *options, "out"], capture_output=True, text=True, timeout=60)
+    for options in ([], ["--accept", "FORCE"])
+)
+assert f"REBUILT BY EVERY BUILD ({OBJECTS * HEADERS_EACH // HEADERS + CHAIN + 1})\n" in forced.stdout
+assert accepted.returncode == 0, accepted.stderr
+assert accepted.stdout.splitlines()[1:] == ["Accepted as meant: FORCE", "No trouble found."]

@@ -360,3 +360,18 @@ Not searched for lists, since it's a link: build/drv
 1 time is rounded to whole seconds.
 No trouble found.
 END
+
+begin accepted
+mkdir build drivers
+ln -s ../drivers build/drv
+printf 'FORCE:\nbuild_id.h: FORCE\na.o: build_id.h\n' > build/a.d
+dated 09:00:00 build_id.h
+dated 10:00:00.5 a.o
+"$PROGRAM" --now 2020-01-08T12:00:00Z --accept FORCE build > "$top/out"
+diff -u - "$top/out" <<'END'
+Surveyed 3 files (2 outputs) at 2020-01-08T12:00:00Z.
+Not searched for lists, since it's a link: build/drv
+1 time is rounded to whole seconds.
+Accepted as meant: FORCE
+No trouble found.
+END
