@@ -45,7 +45,8 @@ pub fn Survey.new(surveyed: Project, now: Time, meant: Accepted = Accepted {}) -
   repeats = endless.repeats(outlook)
   needless = next_build.needless(outlook)
   able_to_hide = hiding.around_circles(files, surveyed.circular, hiding.able_to_hide(outlook))
-  unmeant = repeats.apart_from(outlook, meant)
+  narrowed = if meant.targets.is_empty() { none } else { some(repeats.apart_from(outlook, meant)) }
+  unmeant = narrowed else repeats
   sections: List<Section> = [
     section(:repeating, files, unmeant.already),
     section(:repeating_later, files, unmeant.later),
