@@ -1,7 +1,7 @@
 // These tests run the real main on a simulated machine, with databases that make printed there.
 import server/scenarios { CommandResult, run_command }
 import ./main
-import ./printed { Entry, database, for_goal, intermediate, phony, rule, source }
+import ./printed { Entry, built_in, database, for_goal, intermediate, phony, rule, source }
 
 const options = "--now 2100-01-01T00:00:00Z -C ."
 
@@ -107,6 +107,58 @@ test "a file that's dated ahead is to be touched if no rule of its own makes it"
     expect report.contains("(1)\n  Inputs dated in the future. Touch each.\n    a.h (")
     expect not report.contains("Remove") and not report.contains("b.h")
   })
+}
+
+// Make matches logo.bin with its own `%: %.o`, and then drops logo.bin.o as a circle.
+fn with_logo() -> Text {
+  for_goal("fw", [rule("fw: logo.bin.o"), rule("logo.bin.o: logo.bin"), built_in("logo.bin:")])
+}
+
+// The roots of a survey that takes all of `files` to be dated ahead.
+fn roots_when_ahead(arguments: Str, input: Str, files: [Text]) -> List<Text> {
+  var lines = List<Text>()
+  scenarios.run(main.main, autostart: false, () => {
+    for name in files { scenarios.write_file(name, "\n") }
+    report = run_command("--now 1970-01-01T00:00:00Z -C . --roots {arguments} -", input: input)
+    roots = report.stdout.lines().filter(line => line.starts_with("  "))
+    lines = roots.map(line => "{line.trim().cut_text(" (").0}")
+  })
+
+  lines
+}
+
+test "a file with no inputs and only a built-in recipe is an input to touch" with scenarios {
+  expect roots_when_ahead("--make", with_logo(), ["logo.bin"])
+    == ["Inputs dated in the future. Touch each.", "logo.bin"]
+}
+
+test "nothing can make such a file if it's missing" with scenarios {
+  expect_survey(with_logo(), [], exit_code: 1, report: """
+    Surveyed 3 files (2 outputs) at 2100-01-01T00:00:00Z.
+    For make's goals: fw
+
+    ROOTS OF THE TROUBLE (1)
+      Missing inputs that no rule makes. Restore each, or remove the list that names it.
+        logo.bin (missing); never expires by itself
+
+    CAN'T BE BUILT (2)
+      Because of logo.bin; never expires by itself
+        logo.bin.o (missing) needs logo.bin (missing), which can't be made
+        fw (missing) needs logo.bin.o (missing), which can't be made
+    """)
+}
+
+test "a future output with no inputs is to be touched, in a database or a list" with scenarios {
+  (arguments, input): (Str, Text) = each(
+    ("--make", for_goal("a.o", [rule("a.o: src/a.c | src"), rule("src:"), source("src/a.c")])),
+    ("", "a.o: src/a.c | src\nsrc: ; mkdir -p $@\n"),
+  )
+  expect roots_when_ahead(arguments, input, ["src/a.c"]) == [
+    "Inputs dated in the future. Touch each.",
+    "src/a.c",
+    "Outputs dated in the future that have no inputs. Touch each.",
+    "src",
+  ]
 }
 
 test "a goal without a recipe is no trouble" with scenarios {

@@ -14,6 +14,7 @@ pub data Entry {
   is_target: Bool = true,
   is_phony: Bool = false,
   is_intermediate: Bool = false,
+  is_built_in: Bool = false,
   is_updated: Bool = true,
   is_put_off: Bool = false,
   also_makes: Text = "",
@@ -29,6 +30,9 @@ pub fn source(name: Str) -> Entry { Entry { rule: "{name}:", is_target: false, s
 pub fn phony(line: Str) -> Entry { Entry { rule: line, is_phony: true } }
 
 pub fn intermediate(line: Str) -> Entry { Entry { ..rule(line), is_intermediate: true } }
+
+// A file that make has matched with one of its own rules.
+pub fn built_in(line: Str) -> Entry { Entry { ..rule(line), is_built_in: true } }
 
 // The same entry if make never gets to it.
 pub fn Entry.unreached(self) -> Entry {
@@ -53,7 +57,7 @@ pub fn Entry.printed(self) -> Text {
   text.add("{@rule}\n")
   if @is_phony { text.add("#  Phony target (prerequisite of .PHONY).\n") }
 
-  is_searched = @recipe is none and not @is_phony and @seen is not :unchecked
+  is_searched = (@recipe is none or @is_built_in) and not @is_phony and @seen is not :unchecked
   text.add("#  Implicit rule search has {if is_searched { "" } else { "not " }}been done.\n")
   if @is_intermediate { text.add("#  File is an intermediate prerequisite.\n") }
   if @also_makes != "" { text.add("#  Also makes: {@also_makes}\n") }
@@ -61,7 +65,8 @@ pub fn Entry.printed(self) -> Text {
   if @is_put_off { text.add("#  Needs to be updated (-q is set).\n") }
   if not @variables.is_empty() { text.add(variable_stats) }
   if @recipe is some(lines) {
-    text.add("#  recipe to execute (from 'Makefile', line 2):\n\t{lines}\n")
+    origin = if @is_built_in { "built-in" } else { "from 'Makefile', line 2" }
+    text.add("#  recipe to execute ({origin}):\n\t{lines}\n")
   }
 
   text

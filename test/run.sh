@@ -147,6 +147,38 @@ REBUILT ONCE, AS USUAL (1)
     a.o (09:00:00.500000000Z) is older than a.c (11:00:00.500000000Z)
 END
 
+# The two kinds of future output are named together, though a.h explains more than a.o does.
+begin future-output-without-inputs
+dated 09:00:00.5 a.c b.o c.o
+dated 13:00:00.5 .config
+dated 14:00:00.5 a.h
+dated 15:00:00.5 a.o
+expect_report 1 '.config: | a.c ; menuconfig\na.o: a.c\nb.o: .config\nc.o: a.h\nfw: c.o' <<'END'
+Surveyed 7 files (5 outputs) at 12:00:00Z.
+
+ROOTS OF THE TROUBLE (3)
+  Outputs dated in the future. Remove each: touching one would keep any edit hidden.
+    a.o (15:00:00.500000000Z); expires 15:00:01Z, in 3h 1m, unless it has hidden an edit by then
+  Outputs dated in the future that have no inputs. Touch each.
+    .config (13:00:00.500000000Z); expires 13:00:01Z, in 1h 1m, unless it has hidden an edit by then
+  Inputs dated in the future. Touch each.
+    a.h (14:00:00.500000000Z); expires 14:00:01Z, in 2h 1m
+
+REBUILT BY EVERY BUILD (3)
+  Because of .config; expires 13:00:01Z, in 1h 1m
+    b.o (09:00:00.500000000Z) depends on .config (13:00:00.500000000Z), which is dated in the future
+  Because of a.h; expires 14:00:01Z, in 2h 1m
+    c.o (09:00:00.500000000Z) depends on a.h (14:00:00.500000000Z), which is dated in the future
+    fw (missing) depends on c.o, which keeps being rebuilt
+
+ABLE TO HIDE EDITS (3)
+  Because of .config; expires 13:00:01Z, in 1h 1m
+    .config (13:00:00.500000000Z) is dated in the future
+    b.o (09:00:00.500000000Z) is made from .config
+  Because of a.o; expires 15:00:01Z, in 3h 1m
+    a.o (15:00:00.500000000Z) is dated in the future
+END
+
 begin pipe-among-the-lists
 echo 'a.o: ; cc' > a.d
 mkfifo b.d
