@@ -1,10 +1,11 @@
-// Surveys lists whose rules may go round in circles, and checks the warning about hidden edits
-// against the rules themselves.
+// Surveys lists whose rules may go round in circles, and checks the warning about hidden edits,
+// and the advice that goes with it, against the rules themselves.
 import ./catalog { Catalog }
 import ./depfile
 import ./disk { Sighting }
 import ./findings { Finding }
-import ./project { Id, Status }
+import ./project { Id, Project, Status }
+import ./report { Report }
 import ./samples { at, now }
 import ./survey { Survey }
 import ./times { Time }
@@ -50,21 +51,24 @@ fn leads_to_root(warnings: [Finding], id: Id, lines: Int) -> Bool {
     and leads_to_root(warnings, input, lines - 1)
 }
 
-test "just what's made from a future output can hide edits, and its chain leads there" (
-  dependencies: List<Dependency>,
-) {
+fn project_of(dependencies: [Dependency]) -> Project {
   var rules = Catalog()
   for each in dependencies {
     bar = if each.is_order_only { "|" } else { "" }
     rules.add(depfile.parse("{each.output.name}: {bar} {each.input.name}\n.PHONY: p q"))
   }
 
-  made = rules.project(rules.names().map(text => {
+  rules.project(rules.names().map(text => {
     name = Name.from_name(text) else panic("only those names are used")
     status = Status { modified: name.date(), changed: now, identity: (1, Int(name)) }
     Sighting { status, place: text }
   }))
+}
 
+test "just what's made from a future output can hide edits, and its chain leads there" (
+  dependencies: List<Dependency>,
+) {
+  made = project_of(dependencies)
   warnings = Survey(made, now).sections
     .filter(section => section.effect is :hiding)
     .flat_map(section => section.findings)
@@ -76,4 +80,30 @@ test "just what's made from a future output can hide edits, and its chain leads 
   }
 
   expect warnings.all(warning => leads_to_root(warnings, warning.file, Name.all.size))
+}
+
+test "a future output is to be removed just if its rules make it from another file" (
+  dependencies: List<Dependency>,
+) {
+  made = project_of(dependencies)
+  summary = Report { files: made.files, now }.summary(Survey(made, now), names_all: true)
+  var advice = Map<Text, Text>(), heading = ""
+  for line in summary.lines() {
+    if not line.starts_with("    ") {
+      heading = line
+    } else if heading.contains("dated in the future") {
+      advice[line.trim().cut(' ').0] = heading
+    }
+  }
+
+  for output in dependencies.map(each => each.output) {
+    if output is :p | :q or output.date() < now { continue }
+
+    has_inputs = dependencies.any(
+      each => each.output == output and each.input != output and not each.is_order_only
+    )
+    given = advice.get(output.name) else panic("{output.name} isn't named")
+    expect given.contains("Remove each") == has_inputs
+    expect given.contains("Touch each") == not has_inputs
+  }
 }

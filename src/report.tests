@@ -303,11 +303,16 @@ fn Reading.is_rightly_named(self, root: Line, facts: Facts) -> Bool {
   is_ahead = is_before(now, file.modified())
   is_blamed = @links.any(line => line.root == root.file)
   is_compared = facts.is_compared(root.file)
+  has_inputs = not file.inputs.is_empty()
   match root.heading.cut('.').0 {
     "Inputs dated in the future" => is_ahead and is_compared and not file.is_output()
-    "Outputs dated in the future" => is_ahead and file.role is :output
-    "Outputs whose future dates have passed, but hid an edit first" =>
-      file.role is :output and not is_ahead and is_before(file.status?.changed, file.modified())
+    "Outputs dated in the future" => is_ahead and file.role is :output and has_inputs
+    "Outputs dated in the future that have no inputs" =>
+      is_ahead and file.role is :output and not has_inputs
+    "Outputs whose future dates have passed, but hid an edit first" => file.role is :output
+      and has_inputs
+      and not is_ahead
+      and is_before(file.status?.changed, file.modified())
     "Missing inputs whose rules are empty" => (file.role is :placeholder
         or facts.after_first.unwritten.has(root.file))
       and file.status is none

@@ -50,9 +50,10 @@ class Tree:
         self.rng, self.folder = rng, folder
         self.rules = [PRELUDE, rng.choice(["VPATH = none away", "vpath f% away"])]
         self.names, self.sources, self.goals = [], [], []
+        self.by_hand = set()  # No recipe would bring these back as they are.
         (folder / "away").mkdir(parents=True)
         kinds = [self.source] * 3 + [self.output] * 4 + [self.phony, self.plain_file, self.group]
-        kinds += [self.by_pattern, self.by_suffix, self.by_intermediate]
+        kinds += [self.by_pattern, self.by_suffix, self.by_intermediate, self.embedded, self.configured]
         for number in range(rng.randint(3, 10)):
             rng.choice(kinds)(f"f{number}")
         self.goals = rng.sample(self.goals, min(len(self.goals), rng.randint(1, 3)))
@@ -81,6 +82,7 @@ class Tree:
         self.create(name + ending, OFFSETS + OFFSETS[1:])
         self.names.append(name + spelled)
         self.sources.append(name + spelled)
+        self.by_hand.add(name + ending)
 
     def output(self, name):
         self.create(name)
@@ -115,6 +117,20 @@ class Tree:
         self.rules.append(f"{special}: {name}.mid\n{name}.mid: {self.inputs()} ; {WRITE}")
         self.add(name, f"{name}: {name}.mid {self.inputs()} ; {WRITE}")
 
+    def embedded(self, name):
+        """Make matches the source with a built-in rule, for making it from its own user."""
+        user = f"{name}.bin.{self.rng.choice('ocs')}"
+        self.create(f"{name}.bin")
+        self.create(user)
+        self.by_hand.add(f"{name}.bin")
+        self.add(user, f"{user}: {name}.bin {self.inputs()} ; {WRITE}")
+
+    def configured(self, name):
+        """Its recipe only writes a first version, which is then edited."""
+        self.create(name)
+        self.by_hand.add(name)
+        self.add(name, f"{name}: | {self.inputs().replace('|', '')} ; {WRITE}")
+
 
 def run(command, folder, text=None):
     return subprocess.run(command, cwd=folder, input=text, env=ENVIRONMENT, capture_output=True, text=True)
@@ -134,6 +150,11 @@ def listed_under(report, heading):
     return lasting(re.findall(r"^    (\S+)", "\n".join(sections), re.M))
 
 
+def to_remove(report):
+    groups = re.findall(r"^  \S.*Remove each.*\n((?:    .*\n)+)", report, re.M)
+    return {Path(line.split()[0]).name for group in groups for line in group.splitlines()}
+
+
 def check(seed):
     folder = Path(f"tree{seed}")
     tree = Tree(random.Random(seed), folder)
@@ -144,6 +165,7 @@ def check(seed):
     report = result.stdout
     assert result.returncode in (0, 1), (folder, result)
     assert report.splitlines()[1] == f"For make's goals: {' '.join(tree.goals)}", (folder, report)
+    assert not to_remove(report) & tree.by_hand, (folder, report)
 
     # Without -k make may stop early, but that never gives another report.
     early = survey(folder, "-pq", *tree.goals)
