@@ -21,6 +21,7 @@
    and none is invented.
 9. Accepting a target changes what I'm shown, never what make is predicted to do.
 10. Without `--accept`, nothing is accepted, and the report has no trace of the option.
+11. I'm never told to remove a future file that has no inputs.
 
 ## Other rules
 Assumptions:
@@ -78,6 +79,8 @@ Databases (`--make`):
 - A missing target without a recipe is treated as if its recipe did nothing. One that exists isn't an
   output, and its inputs are only order-only.
 - A file that only has `.DEFAULT`'s recipe is an output, unless it's dated ahead. Then it's an input to touch.
+- A file with no inputs, not even order-only ones, whose only recipe is built into make, is a source. So is one
+  whose built-in rules lead only through missing intermediate files to no input. Those files aren't counted.
 - A missing intermediate file that has a recipe is passed over if each of its users exists or is passed
   over too. It isn't counted or listed, and its users take its inputs, which are order-only if either
   dependency was. A goal, a makefile or a phony target is never passed over, and a phony user doesn't exist.
@@ -117,6 +120,9 @@ Findings:
 - Not finding one doesn't clear an output: `chmod`, a copy or a fast clock can move its change time past
   the edit. So a future output is only said to expire "unless it has hidden an edit by then". Once its
   date has passed, such an edit isn't reported at all.
+- A future output with no ordinary inputs is to be touched. Its heading comes just after that of the other future
+  outputs, and the two stand where the most blamed of them all would. An input that closes a circle counts,
+  unless it's the output itself. An intermediate file that's passed over only counts by its own inputs.
 - An expiry is rounded up to a whole second, and the wait for it to its two largest units. The first
   build after it is the last to show the problem. It takes it that a build runs after each future date.
 - An output that can't be built stays that way, whatever expiry its other findings have.

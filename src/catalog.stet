@@ -99,6 +99,7 @@ pub fn Catalog.project(take self, take sightings: List<Sighting>) -> Project {
       recipe: entry.recipe,
       inputs,
       order_only,
+      closes_circle: closing.any(input => input != id),
       leads_to,
       is_listed: entry.is_listed,
     }

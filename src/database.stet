@@ -17,6 +17,7 @@ pub data Entry {
   is_phony: Bool = false,
   is_intermediate: Bool = false,
   is_searched: Bool = false,  // Make has looked for an implicit rule.
+  is_built_in: Bool = false,  // It found one of its own.
   is_updated: Bool = false,   // Make has finished with it, even if it failed.
   is_put_off: Bool = false,   // Only -q kept make from updating it, or something that it needs.
 }
@@ -155,6 +156,8 @@ fn read_entries(lines: [Str]) -> List<Entry> {
 
     at += 1 + notes.size
     if lines.get(at) is some(heading) and begins_recipe(heading) {
+      // Make also calls a recipe from --eval built in, but doesn't have to search for that.
+      entry.is_built_in = entry.is_searched and heading.ends_with("(built-in):")
       at += 1
       entry.recipe = read_recipe(lines, edit at)
     }

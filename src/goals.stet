@@ -188,6 +188,9 @@ fn Index.need(self, position: Size) -> Need {
   if @low_resolution.has(entry.name) { fail Problem.low_resolution(entry.name) }
   if @repeated.has(entry.name) { fail Problem.repeated(entry.name) }
   if not @is_reached(entry) { fail Problem.unreached(entry.name) }
+  if @is_made_from_nothing(entry) {
+    return Need { name: entry.name, is_target: false, was_found: entry.seen is :found }
+  }
 
   // Once it has run a pattern's recipe, make takes the other targets as done, and gives them no
   // rule.
@@ -210,6 +213,23 @@ fn Index.need(self, position: Size) -> Need {
   }
 
   need
+}
+
+// Make's own rules offer to make a source from its user, as logo.bin from logo.bin.o, and make then
+// drops that input as a circle. It may have thought up intermediate files on the way.
+fn Index.is_made_from_nothing(self, entry: Entry) -> Bool {
+  if not entry.is_built_in { return false }
+
+  var inputs = entry.inputs, passed = Set<Size>()
+  while @positions.get(inputs) is some(only) and not passed.has(only) {
+    between = @entries[only]
+    if not between.is_built_in or not between.is_intermediate or between.seen is :found { break }
+
+    passed.add(only)
+    inputs = between.inputs
+  }
+
+  inputs == ""
 }
 
 // Make sets a target against the inputs of all the others that its recipe makes.

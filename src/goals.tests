@@ -1,4 +1,4 @@
-import ./printed { for_goal, intermediate, phony, rule, source }
+import ./printed { built_in, for_goal, intermediate, phony, rule, source }
 
 // The rules of the needed files, in order.
 fn rules_in(text: Str) -> List<Text> {
@@ -136,4 +136,25 @@ test "a pattern's other target has its rule, though make printed none" {
   ]
   expect rules_in(for_goal("all", entries)) == ["all: p.h p.c", "p.h: p.y", "p.y:", "p.c: p.y"]
   expect needed(database.parse(for_goal("all", entries))).files[3].recipe == :command
+}
+
+test "a built-in recipe only counts if it has something to make its file from" {
+  between = printed.Entry { ..built_in("a.o: a.c"), is_intermediate: true }
+  (entries, is_source): (List<printed.Entry>, Bool) = each(
+    ([built_in("a:")], true),
+    ([built_in("a: a.o"), between, printed.Entry { ..between, rule: "a.c:" }], true),
+    ([built_in("a: a.o"), between, printed.Entry { ..between, rule: "a.c: a.o" }], false),
+    ([built_in("a: a.o"), between, source("a.c")], false),
+    ([built_in("a: a.o"), built_in("a.o:")], false),
+    ([built_in("a: | out"), rule("out:")], false),
+    ([rule("a:")], false),
+  )
+  goal = needed(database.parse(for_goal("a", entries))).files[0]
+  expect (goal == Need { name: "a", is_goal: true, is_target: false }) == is_source
+  expect (goal.recipe is :command) == not is_source
+}
+
+test "a recipe from --eval isn't one of make's own" {
+  text = for_goal("a", [rule("a:")]).replace("(from 'Makefile', line 2)", "(built-in)")
+  expect needed(database.parse(text)).files[0].recipe == :command
 }

@@ -31,6 +31,8 @@ table fault_heading(fault: Fault) -> Str {
   :own_folder(_)  => "Folders that outputs in them depend on. Make each order-only: it may cause endless rebuilds, which this report doesn't trace."
 }
 
+const no_inputs_heading = "Outputs dated in the future that have no inputs. Touch each."
+
 table effect_heading(effect: Effect) -> Str {
   :repeating       => "REBUILT BY EVERY BUILD"
   :repeating_later => "REBUILT BY EVERY BUILD, ONCE THEIR OWN DATES HAVE PASSED"
@@ -73,12 +75,26 @@ pub fn Report.summary(self, found: Survey, names_all: Bool, scope: Scope = Scope
 
   text.add("\nROOTS OF THE TROUBLE ({found.roots.size})\n")
   for heading, roots in found.roots.group_by(root => "{fault_heading(root.fault)}") {
-    text.add("  {heading}\n")
-    named = if names_all { roots[..] } else { roots.first_items(few_roots) }
-    for root in named { text.add("    {@root_line(root)}\n") }
-    if named.size < roots.size { text.add("    {@others_line(roots[named.size..])}\n") }
+    text.add(@group(heading, roots.filter(root => not @must_be_kept(root)), names_all))
+    text.add(@group(no_inputs_heading, roots.filter(root => @must_be_kept(root)), names_all))
   }
 
+  text
+}
+
+// An output with no inputs may be a folder of sources, or have been edited by hand. Touching it is
+// safe, since it has no input whose edit could stay hidden.
+fn Report.must_be_kept(self, root: Root) -> Bool {
+  root.fault is :future_output and not @files[root.file].has_inputs()
+}
+
+fn Report.group(self, heading: Str, roots: [Root], names_all: Bool) -> Text {
+  if roots.is_empty() { return "" }
+
+  var text = "  {heading}\n"
+  named = if names_all { roots } else { roots.first_items(few_roots) }
+  for root in named { text.add("    {@root_line(root)}\n") }
+  if named.size < roots.size { text.add("    {@others_line(roots[named.size..])}\n") }
   text
 }
 

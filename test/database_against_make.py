@@ -12,6 +12,7 @@ SECOND = 10**9
 HOUR = 3600 * SECOND
 START = time.time_ns() // SECOND * SECOND
 OFFSETS = [None, -4 * HOUR, -3 * HOUR, -2 * HOUR, -HOUR, -HOUR, HOUR]
+PLACES = [".", ".", "away"]
 ENVIRONMENT = {"PATH": os.environ["PATH"], "LC_ALL": "C", "NOTE": "define\n\nf0: invented\n# Files"}
 
 # The kernel's own stamps only advance every few milliseconds, so a recipe sets an exact time.
@@ -59,10 +60,10 @@ class Tree:
         self.goals = rng.sample(self.goals, min(len(self.goals), rng.randint(1, 3)))
         (folder / "Makefile").write_text("\n".join(self.rules) + "\n")
 
-    def create(self, name, offsets=OFFSETS):
+    def create(self, name, offsets=OFFSETS, places=PLACES):
         offset = self.rng.choice(offsets)
         if offset is not None:
-            path = self.folder / self.rng.choice([".", ".", "away"]) / name
+            path = self.folder / self.rng.choice(places) / name
             path.touch()
             os.utime(path, ns=(START, START + offset + self.rng.randrange(SECOND)))
 
@@ -118,10 +119,12 @@ class Tree:
         self.add(name, f"{name}: {name}.mid {self.inputs()} ; {WRITE}")
 
     def embedded(self, name):
-        """Make matches the source with a built-in rule, for making it from its own user."""
-        user = f"{name}.bin.{self.rng.choice('ocs')}"
+        """Make matches the source with a built-in rule, for making it from its own user, or by way of C."""
+        user = f"{name}.bin.{self.rng.choice('ocsyl')}"
         self.create(f"{name}.bin")
-        self.create(user)
+
+        # Make 4.3 itself crashes on the longer circle if it finds the user through VPATH.
+        self.create(user, places=["."] if user.endswith(("y", "l")) else PLACES)
         self.by_hand.add(f"{name}.bin")
         self.add(user, f"{user}: {name}.bin {self.inputs()} ; {WRITE}")
 
