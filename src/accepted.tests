@@ -121,6 +121,32 @@ test "an accepted target that can't be built still holds up its users" with scen
     """)
 }
 
+test "an accepted command may write a missing target, but an output that it forces won't"
+    with scenarios {
+  rules = """
+    .PHONY: FORCE drivers
+    main.o: main.c headers
+    headers: config.h | version.h ;
+    version.h: FORCE
+    drv.elf: libdrv.a
+    libdrv.a: drivers ;
+    drivers: ; make -C drv
+    """
+  files: List<Text> = ["main.c", "config.h", "version.h"]
+  expect_report("--accept FORCE --accept drivers", rules, files, exit_code: 1, report: """
+    Surveyed 7 files (5 outputs) at 2100-01-01T00:00:00Z.
+    Accepted as meant: FORCE drivers
+
+    ROOTS OF THE TROUBLE (1)
+      Missing inputs whose rules are empty. Restore each, or remove the list that names it.
+        headers (missing); never expires by itself
+
+    REBUILT BY EVERY BUILD (1)
+      Because of headers; never expires by itself
+        main.o (missing) depends on headers (missing), which never appears
+    """)
+}
+
 test "an accepted target is no root as a folder, but a circle that it closes is" with scenarios {
   rules = "out/a.o: out\nout:\nb.o: stamp\nstamp: b.o\n.PHONY: stamp\n"
   expect_report("--accept out --accept stamp", rules, [], exit_code: 1, report: """

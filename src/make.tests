@@ -97,6 +97,28 @@ test "a target without a recipe never appears, or else is no output" with scenar
     """)
 }
 
+test "an order-only phony target doesn't make such a target appear" with scenarios {
+  text = for_goal("main.o", [
+    Entry { ..phony("dirs:"), recipe: "mkdir -p out" },
+    Entry { rule: "headers: config.h | dirs" },
+    source("main.c"),
+    rule("main.o: main.c headers"),
+    source("config.h"),
+  ])
+  expect_survey(text, ["main.c", "config.h"], exit_code: 1, report: """
+    Surveyed 4 files (2 outputs) at 2100-01-01T00:00:00Z.
+    For make's goals: main.o
+
+    ROOTS OF THE TROUBLE (1)
+      Missing inputs whose rules are empty. Restore each, or remove the list that names it.
+        headers (missing); never expires by itself
+
+    REBUILT BY EVERY BUILD (1)
+      Because of headers; never expires by itself
+        main.o (missing) depends on headers (missing), which never appears
+    """)
+}
+
 test "a file that's dated ahead is to be touched if no rule of its own makes it" with scenarios {
   header =
     each(Entry { rule: "a.h: b.h", seen: :found }, Entry { ..source("a.h"), recipe: "by .DEFAULT" })

@@ -267,6 +267,17 @@ test "any input whose recipe runs may write such a target, even if it's order-on
   expect result.roots.is_empty() and result.routine.has((1, :missing))
 }
 
+test "rebuilds for such a target don't expire with the future date behind an input that exists" {
+  result = survey_of([
+    file("gen.in", :source, at(10)),
+    file("gen.h", :output, at(-20), [0]),
+    idle("headers", [1]),
+    file("main.o", :output, at(-9), [2]),
+  ])
+  expect result.expiries(:repeating) == [(1, :at(at(10))), (3, :permanent)]
+  expect result.roots.has(Root { file: 2, fault: :vanished_input, expiry: :permanent })
+}
+
 test "a target that exists is an ordinary output, though its recipe does nothing" {
   result = survey_of([
     file("b.h", :source, at(-5)),
