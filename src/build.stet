@@ -133,7 +133,7 @@ spec fn lacks_source(files: [File], dates: [Time?], id: Int) -> Bool {
 }
 
 // A file is blocked just if it needs one that can't be made. Otherwise an output is remade just if
-// it's out of date, or is missing and some recipe could write it.
+// it's out of date, or is missing and some recipe is trusted to write it.
 spec fn has_due_action(
   files: [File],
   file: File,
@@ -147,8 +147,8 @@ spec fn has_due_action(
   has_recipe = file.role is :output | :link(_)
   has_no_writer = file.role is :output
     and file.recipe is :idle
-    and (every input in file.inputs { runs_nothing(files, steps, input) })
-    and (every input in file.order_only { runs_nothing(files, steps, input) })
+    and (every input in file.inputs { is_not_created(steps, input) and is_no_work(files, input) })
+    and (every input in file.order_only { is_not_created(steps, input) })
 
   match action {
     :blocked_by(input) =>
@@ -180,10 +180,12 @@ spec fn has_true_stamp(files: [File], file: File, date: Time?, step: Step, steps
   }
 }
 
-spec fn runs_nothing(files: [File], steps: [Step], input: Id) -> Bool {
-  input < min(files.size, steps.size)
-    and steps[input].action is :left_alone | :blocked_by(_)
-    and (files[input].role is not :phony or files[input].recipe is not :command)
+spec fn is_not_created(steps: [Step], input: Id) -> Bool {
+  input < steps.size and steps[input].action is :left_alone | :rebuilt_for(_) | :blocked_by(_)
+}
+
+spec fn is_no_work(files: [File], input: Id) -> Bool {
+  input < files.size and (files[input].role is not :phony or files[input].recipe is not :command)
 }
 
 spec fn is_available(steps: [Step], input: Id) -> Bool {

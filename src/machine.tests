@@ -49,6 +49,7 @@ pub fn Machine.write(edit self, id: Id) {
 // Runs `make -k`, and returns the files whose recipes ran.
 pub fn Machine.make(edit self) -> Set<Id> {
   var ran = Set<Id>(), seen = List.filled_by(@files.size, id => @stat(id))
+  was_missing = seen.map(date => date is none)
   @failed = Set()
   for id, each in copy @files {
     if (each.role is :source and seen[id] is none)
@@ -60,7 +61,7 @@ pub fn Machine.make(edit self) -> Set<Id> {
         continue
       }
 
-      if seen[id] is none and @is_unwritten(id, ran) {
+      if seen[id] is none and @is_unwritten(id, ran, was_missing) {
         @unwritten.add(id)
         @has_missed_change[id] = false  // There's no file to be out of date.
         continue
@@ -75,12 +76,13 @@ pub fn Machine.make(edit self) -> Set<Id> {
   ran
 }
 
-// A target whose own recipe does nothing is written by an input's, if one runs in the first build.
-fn Machine.is_unwritten(self, id: Id, ran: Set<Id>) -> Bool {
+// A target whose own recipe does nothing is written in the first build or never. That takes a
+// missing input whose recipe runs, or a phony one that has a command and isn't order-only.
+fn Machine.is_unwritten(self, id: Id, ran: Set<Id>, was_missing: [Bool]) -> Bool {
   target = @files[id]
   has_writer = (target.inputs + target.order_only).any(
-    input => ran.has(input) or (@files[input].role, @files[input].recipe) == (:phony, :command)
-  )
+    input => ran.has(input) and was_missing[input]
+  ) or target.inputs.any(input => (@files[input].role, @files[input].recipe) == (:phony, :command))
   @unwritten.has(id) or (target.role is :output and target.recipe is :idle and not has_writer)
 }
 

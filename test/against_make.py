@@ -24,11 +24,12 @@ WRITE = "@echo $@; touch -d @$$(date +%s.%N) $@"
 IDLE = ["", "", " ;", ";\t ", "\n\t", " ; @", " ; @:", "\n\t-@ true ", "\n\t# no\n\t+", " ; \\\n"]
 
 
-def make_tree(rng, folder, before_target="", loose_link=None, has_groups=False):
+def make_tree(rng, folder, before_target="", loose_link=None, has_groups=False, is_to_be_built=False):
     """Fills the folder with files and a Makefile, and returns the outputs.
 
     `loose_link` makes a link whose target isn't among its inputs, and returns its rule. A group is a
-    missing target with inputs, whose recipe does nothing.
+    missing target with inputs, whose recipe does nothing. Only if the tree is to be built before it's
+    surveyed may those inputs be outputs or phony targets.
     """
     folder.mkdir()
     (folder / "here").symlink_to(".")
@@ -49,7 +50,9 @@ def make_tree(rng, folder, before_target="", loose_link=None, has_groups=False):
             continue
 
         if has_groups and (sources or groups) and rng.random() < 0.4:
-            rules.append(group_rules(rng, name, sources + groups))
+            rules.append(group_rules(rng, name, names if is_to_be_built else sources + groups))
+            if is_to_be_built and rng.random() < 0.5:
+                rules.append(f".PHONY: work-{name}\nwork-{name}: ; @cd .\n{name}: | work-{name}")
             groups.append(name)
             names.append(name)
             continue
@@ -92,7 +95,7 @@ def make_tree(rng, folder, before_target="", loose_link=None, has_groups=False):
 
 
 def group_rules(rng, name, choices):
-    """None of the inputs is ever rebuilt. The recipe may be in a rule of its own."""
+    """The recipe may be in a rule of its own."""
     first, second = (rng.choice(["", "| "]) + rng.choice(choices) for _ in range(2))
     recipe = rng.choice([each for each in IDLE if each])
     rules = [f"{name}: {rng.choice(['', first])}{recipe}", f"{name}: {second}"]
@@ -166,13 +169,24 @@ def build(folder, outputs):
 def check(seed, kind="tree", **options):
     folder = Path(f"{kind}{seed}")
     outputs = make_tree(random.Random(seed), folder, **options)
-    if not outputs:
-        return
+    if outputs:
+        compare(folder, outputs)
 
+
+def compare(folder, outputs):
     report, once, repeating = survey(folder)
     first, second = (build(folder, outputs) for _ in range(2))
     context = f"{folder}: make built {first} and then {second}, but:\n{report}"
     assert first - repeating == once and second == repeating, context
+
+
+def check_after_a_build(seed):
+    """No recipe writes a group. An input may be trusted to, but not once a build has shown otherwise."""
+    folder = Path(f"built{seed}")
+    outputs = make_tree(random.Random(seed), folder, has_groups=True, is_to_be_built=True)
+    if outputs:
+        build(folder, outputs)
+        compare(folder, outputs)
 
 
 def check_order_only_links(seed):
@@ -210,6 +224,7 @@ if shutil.which("make"):
         check(seed)
         check(seed, "groups", has_groups=True)
         check(seed, "link-to-source", loose_link=link_to_source)
+        check_after_a_build(seed)
         check_order_only_links(seed)
         check_links_to_outputs(seed)
 else:
