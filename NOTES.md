@@ -53,8 +53,8 @@ Lists:
 - A missing output never appears if it's given a recipe, after `;` or a tab, and no rule gives it a
   command. It's then reported like a missing `FORCE: ;`, but counts among the outputs. So it's only a root
   if a real output depends on it, directly or through others like it. This leaves out one that can't be
-  built, and one with an input whose recipe the next build runs. That input may be order-only, or a phony
-  target that has a command.
+  built, and one with an input that's trusted to write it. That's a missing output that the next build makes,
+  even if it's order-only, or a phony target that has a command and isn't order-only.
 - The dependency that closes a circle is named as a root, and then counts only for what's able to
   hide edits. Circles are entered in the order that the lists give. Make may drop another dependency,
   or none if the circle goes through a second name for a file, and then it rebuilds them forever.

@@ -72,18 +72,17 @@ fn choose_action(files: [File], file: File, date: Time?, steps: [Step], now: Tim
   if culprit is some(input) { :rebuilt_for(input) } else { :left_alone }
 }
 
-// A recipe that does nothing can't make its target. But an input's recipe may, if it runs, as with
-// `parse.h: parse.c ;`.
+// A recipe that does nothing can't make its target. But a missing input's may, as with
+// `parse.h: parse.c ;`, and so may a phony input's, as with `libdrv.a: drivers ;`. An input that
+// exists has already been made without writing it.
 fn is_never_written(files: [File], file: File, steps: [Step]) -> Bool {
   file.role is :output
     and file.recipe is :idle
-    and not file.inputs.any(input => is_run(files[input], steps[input]))
-    and not file.order_only.any(input => is_run(files[input], steps[input]))
+    and not file.inputs.any(input => steps[input].action is :created or is_work(files[input]))
+    and not file.order_only.any(input => steps[input].action is :created)
 }
 
-fn is_run(file: File, step: Step) -> Bool {
-  step.is_rebuilt() or (file.role is :phony and file.recipe is :command)
-}
+fn is_work(file: File) -> Bool { file.role is :phony and file.recipe is :command }
 
 fn first_unavailable(inputs: [Id], steps: [Step]) -> Id? {
   inputs.first_where(input => steps[input].stamp is :unavailable)

@@ -264,6 +264,14 @@ test "a file that make found but didn't rename is found again, unless it's remad
     """)
 }
 
+test "a future output isn't remade for a target that a remade input will write" with scenarios {
+  found = [rule("a.o: parse.h"), rule("parse.c: FORCE")]
+  entries = found.map(entry => Entry { ..entry, seen: :found })
+  others = [Entry { rule: "parse.h: parse.c" }, phony("FORCE:")]
+  text = database([".DEFAULT_GOAL := a.o"], entries + others, vpath)
+  expect roots_when_ahead("--make", text, ["old/a.o", "old/parse.c"]).has("old/a.o")
+}
+
 test "names start from CURDIR, unless -C is given" with scenarios {
   scenarios.run(main.main, autostart: false, () => {
     scenarios.write_file("f$w/a.c", "\n")

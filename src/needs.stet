@@ -57,19 +57,37 @@ pub fn Examined.project(take self, now: Time) -> Project {
     }
   }
 
-  // Make remakes a file in the build's own folder, wherever it found the old one.
-  if not @displaced.is_empty() {
-    as_found = to_project(@files, @sightings)
-    steps = build.predict(as_found.files, as_found.files.map(file => file.modified()), now)
-    for each in @displaced {
-      if steps[as_found.ids[@files[each.id].name]].is_rebuilt() {
-        @files[each.id].name = each.name
-        @sightings[each.id] = each.sighting
-      }
+  // A file that's remade counts as missing, and so may write a target that seemed never to appear.
+  // That target's users are judged again.
+  in_doubt = @move_remade(@displaced, now, may_put_off: true)
+  _ = @move_remade(in_doubt, now, may_put_off: false)
+  to_project(@files, take @sightings)
+}
+
+// Make remakes a file in the build's own folder, wherever it found the old one. Returns the files
+// that are put off, since they're remade for an output that never appears.
+fn Examined.move_remade(
+  edit self,
+  displaced: [Displaced],
+  now: Time,
+  may_put_off: Bool,
+) -> List<Displaced> {
+  if displaced.is_empty() { return [] }
+
+  as_found = to_project(@files, @sightings)
+  steps = build.predict(as_found.files, as_found.files.map(file => file.modified()), now)
+  var put_off = List<Displaced>()
+  for each in displaced {
+    :rebuilt_for(input) = steps[as_found.ids[@files[each.id].name]].action else continue
+    if may_put_off and as_found.files[input].role is :output and steps[input].stamp is :absent {
+      put_off.push(each)
+    } else {
+      @files[each.id].name = each.name
+      @sightings[each.id] = each.sighting
     }
   }
 
-  to_project(@files, take @sightings)
+  put_off
 }
 
 // `sightings` has an item for each of the files.

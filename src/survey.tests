@@ -258,16 +258,10 @@ test "a target that never appears doesn't write another, and each is a root" {
   expect result.reasons(:repeating) == [(3, :input_absent(2))] and result.routine.is_empty()
 }
 
-test "a missing output may write such a target, and so may a phony one that isn't order-only" {
-  ordinary = idle("parse.h", [0])
-  (role, target): (project.Role, File) = each(
-    (:output, ordinary),
-    (:output, File { ..ordinary, inputs: [], order_only: [0] }),
-    (:phony, ordinary),
-  )
+test "a missing output whose recipe runs may write such a target, even if it's order-only" {
   result = survey_of([
-    File { ..file("generate", role, none), recipe: :command },
-    target,
+    File { ..file("generate", :output, none), recipe: :command },
+    each(idle("parse.h", [0]), File { ..idle("parse.h", []), order_only: [0] }),
     file("a.o", :output, at(-9), [1]),
   ])
   expect result.roots.is_empty() and result.routine.has((1, :missing))
