@@ -13,7 +13,7 @@ fn names(files: [Need], ids: [Size]) -> Text { ids.map(id => " {files[id].name}"
 
 test "the goals are those on make's command line, or else its default" {
   entries = [rule("a: c"), rule("b: | d c"), source("c"), source("d")]
-  asked = printed.database([".DEFAULT_GOAL := a", "MAKECMDGOALS := b a"], entries)
+  asked = printed.database([".DEFAULT_GOAL := a", printed.own_goals("b a")], entries)
   expect needed(database.parse(asked)).goals == ["b", "a"]
   expect rules_in(asked) == ["b: | d c", "d:", "c:", "a: c"]
   expect rules_in(for_goal(each("a", "./a"), entries)) == ["a: c", "c:"]

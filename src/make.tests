@@ -216,7 +216,7 @@ test "an intermediate file is passed over unless a missing file needs it" with s
 test "the report names the goals, and says that there were other databases" with scenarios {
   inner = for_goal("uart.o", [rule("uart.o: uart.c"), source("uart.c")])
   outer = database(
-    [".DEFAULT_GOAL := b.o", "MAKECMDGOALS := drivers a.o"],
+    [".DEFAULT_GOAL := b.o", printed.own_goals("drivers a.o")],
     [
       rule("b.o: b.c").unreached(),
       rule("a.o: a.c gone.h"),
@@ -276,12 +276,47 @@ test "names start from CURDIR, unless -C is given" with scenarios {
   scenarios.run(main.main, autostart: false, () => {
     scenarios.write_file("f$w/a.c", "\n")
     entries = [rule("a.o: a.c"), source("a.c")]
-    text = database(["CURDIR := f$$w", ".DEFAULT_GOAL := a.o"], entries)
+    text = database([printed.own_folder("f$$w"), ".DEFAULT_GOAL := a.o"], entries)
     expect run_command("{options} --make -", input: text).exit_code == 1
     expect run_command("--now 2100-01-01T00:00:00Z --make -", input: text).exit_code == 0
     expect run_command("--make -", input: database([".DEFAULT_GOAL := a.o"], entries)).stderr
       == "skew: the database has no CURDIR, so give -C\n"
   })
+}
+
+fn with_release(variables: [Text]) -> Text {
+  database(variables + [".DEFAULT_GOAL := release"], [
+    source("key.pem"),
+    rule("fw.sig: key.pem"),
+    phony("all: fw.elf"),
+    source("main.c"),
+    rule("fw.elf: main.c"),
+    phony("release: all fw.sig"),
+  ])
+}
+
+test "a database is refused if make didn't set MAKECMDGOALS itself" with scenarios {
+  message = "MAKECMDGOALS wasn't left as make set it, so the database doesn't show make's goals"
+  expect_refusal(with_release(["MAKECMDGOALS = all"]), message: message)
+}
+
+test "so is one where it didn't set CURDIR, unless -C is given" with scenarios {
+  text = with_release(["CURDIR := .", printed.own_goals("release")])
+  scenarios.run(main.main, autostart: false, () => {
+    reason = "CURDIR wasn't left as make set it, so the database doesn't show where make ran"
+    expect run_command("--make -", input: text)
+      == CommandResult { exit_code: 2, stderr: "skew: {reason}. Giving skew -C DIR would do\n" }
+  })
+
+  expect_survey(text, ["main.c", "key.pem"], exit_code: 0, report: """
+    Surveyed 4 files (2 outputs) at 2100-01-01T00:00:00Z.
+    For make's goals: release
+    No trouble found.
+
+    REBUILT ONCE, AS USUAL (2)
+        fw.elf (missing) has to be made
+        fw.sig (missing) has to be made
+    """)
 }
 
 test "a database that can't be surveyed whole exits with 2, and says why" with scenarios {

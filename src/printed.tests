@@ -47,8 +47,19 @@ pub fn Entry.unreached(self) -> Entry {
 const variable_stats =
   "# variable set hash-table stats:\n# Load=0/32=0%, Rehash=0, Collisions=0/3=0%\n"
 
+// These two are printed as make sets them itself.
+pub fn own_folder(path: Str) -> Text { "# makefile\nCURDIR := {path}" }
+
+pub fn own_goals(names: Str) -> Text { "# default\nMAKECMDGOALS := {names}" }
+
+// A variable is from the Makefile, unless it begins with an origin of its own.
 fn with_origins(variables: [Text]) -> Text {
-  variables.map(each => "# makefile (from 'Makefile', line 1)\n{each}\n").join("")
+  variables
+    .map(each => match each.cut('\n').0 {
+      "# makefile" | "# default" => "{each}\n"
+      else => "# makefile (from 'Makefile', line 1)\n{each}\n"
+    })
+    .join("")
 }
 
 pub fn Entry.printed(self) -> Text {
@@ -114,5 +125,5 @@ pub fn database(variables: [Text], entries: [Entry], search_paths: Str = no_sear
 
 // A database of `make -pqk` in the folder of the tests' disk, with a default goal.
 pub fn for_goal(goal: Str, entries: [Entry]) -> Text {
-  database(["MAKEFLAGS = kpq", "CURDIR := /here", ".DEFAULT_GOAL := {goal}"], entries)
+  database(["MAKEFLAGS = kpq", own_folder("/here"), ".DEFAULT_GOAL := {goal}"], entries)
 }
