@@ -1,10 +1,12 @@
 #!/usr/bin/env python3
 """Surveys random Makefiles through the databases that GNU make prints, and then lets it build them."""
+import itertools
 import os
 import random
 import re
 import shutil
 import subprocess
+import tempfile
 import time
 from pathlib import Path
 
@@ -183,6 +185,53 @@ def check(seed):
     assert (builds[0].returncode != 0) == ("Missing inputs that no rule makes" in report), context
 
 
+def check_own_variable(name, line="", before=(), after=(), goals=()):
+    """Make builds the same whatever is done to the variable. So the report has to stay the same too,
+    unless make's own value is lost. Returns whether the database was refused for that."""
+    folder = Path(tempfile.mkdtemp(dir="."))
+    (folder / "other").mkdir()
+    (folder / "other/key").touch()
+    rules = "first: other second\nsecond: other key ; touch $@\n"
+
+    def survey_with(text, before, after, *options):
+        (folder / "Makefile").write_text(rules + text.format(name=name) + "\n")
+        words = [each.format(name=name) for each in ["env", *before, "make", "-pqk", *after, *goals]]
+        return run([os.environ["PROGRAM"], *options, "--make", "-"], ".", run(words, folder).stdout)
+
+    plain = survey_with("", [], [])
+    result = survey_with(line, before, after)
+    context = (name, line, before, after, goals, result)
+    is_refused = result.returncode == 2
+    if is_refused:
+        assert result.stdout == "" and name in result.stderr, context
+        if name != "CURDIR":
+            return True
+
+        assert "-C" in result.stderr, context
+        result = survey_with(line, before, after, "-C", folder)
+
+    assert (result.returncode, undated(result.stdout)) == (1, undated(plain.stdout)), context
+    return is_refused
+
+
+def check_own_variables():
+    setting = ["{name} = other", "{name} := other", "{name} += other", "{name} != echo other"]
+    setting += [f"{word} {setting[1]}" for word in ("override", "private", "export")]
+    setting += ["{name} :=", "{name} = $(dir other/)", "$(eval {name} := other)"]
+    setting += ["define {name}\nother\n\nendef"]
+    ways = [{"line": line} for line in setting]
+    ways += [{"after": [word]} for word in ("{name}=other", "--eval={name}:=other")]
+    ways += [{"before": ["{name}=other"], "after": ["-e"]}]
+    depending = [{"line": line} for line in ("{name} ?= other", "undefine {name}", "export {name}")]
+    depending += [{"before": ["{name}=other"]}]
+    harmless = [{"line": line} for line in ("first: {name} = other", "%: {name} = other", "X := $({name})")]
+    harmless += [{"after": ["-e"]}]
+    for name, goals in itertools.product(["MAKECMDGOALS", "CURDIR"], [[], ["second"]]):
+        for way in ways + depending + harmless:
+            is_refused = check_own_variable(name, goals=goals, **way)
+            assert way in depending or is_refused == (way in ways), (name, goals, way)
+
+
 def undated(report):
     return [re.sub(r" at \S+$|, in .*", "", line) for line in report.splitlines()]
 
@@ -190,5 +239,6 @@ def undated(report):
 if shutil.which("make"):
     for seed in range(300):
         check(seed)
+    check_own_variables()
 else:
     Path(os.environ["SKIP_FILE"]).write_text("GNU make isn't installed")
