@@ -66,8 +66,10 @@ Lists:
 Databases (`--make`):
 - Only the last is read. One that's the value of a variable isn't counted. If make's banner follows the
   last one in English, there's a later one that's cut short or in another language, and the text is refused.
-- The goals are MAKECMDGOALS, or else .DEFAULT_GOAL. In these and CURDIR, `$(NAME)` is expanded, and
-  anything harder is refused. Goals that need no outputs are still surveyed.
+- The goals are MAKECMDGOALS, or else .DEFAULT_GOAL. In that, `$(NAME)` is expanded, and anything harder
+  is refused. Goals that need no outputs are still surveyed.
+- MAKECMDGOALS and CURDIR are only believed if make itself set them, even if another value is empty or the
+  same. An assignment that make ignores, or that's only for some targets, doesn't count.
 - The survey covers the goals, then each makefile that has a command, and all that they need, in the order
   that make reaches them. That includes a missing makefile that make tried to remake. Nothing else is
   counted or refused, unless the text itself can't be understood, as with a name that holds a newline.

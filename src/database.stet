@@ -14,6 +14,7 @@ pub data Entry {
   also_makes: List<Str> = [],  // the other targets of its recipe
   seen: Seen = :unchecked,
   is_target: Bool = true,
+  is_asked_for: Bool = false,  // It's a goal on make's command line.
   is_phony: Bool = false,
   is_intermediate: Bool = false,
   is_searched: Bool = false,  // Make has looked for an implicit rule.
@@ -22,7 +23,11 @@ pub data Entry {
   is_put_off: Bool = false,   // Only -q kept make from updating it, or something that it needs.
 }
 
-pub data Variable { name: Str, value: Text }
+pub data Variable {
+  name: Str,
+  value: Text,  // That of a `define` isn't kept.
+  origin: Str,  // make's line on where it was last set
+}
 
 pub data Database {
   count: Int,  // of the databases in the text, of which this is the last
@@ -78,9 +83,11 @@ fn read_variables(lines: [Str]) -> List<Variable> {
     line = lines[at]
     if is_origin(line) or line == variable_stats {
       is_in_value = false
-    } else if is_origin(lines[at - 1]) and assignment(line) is some(variable) {
-      variables.push(variable)
+    } else if is_origin(lines[at - 1]) and assignment(line) is some((name, value)) {
+      variables.push(Variable { name, value, origin: lines[at - 1] })
       is_in_value = true
+    } else if is_origin(lines[at - 1]) and line.strip_prefix("define ") is some(name) {
+      variables.push(Variable { name, value: "", origin: lines[at - 1] })
     } else if is_in_value {
       variables[variables.size - 1].value.add("\n{line}")
     }
@@ -89,10 +96,24 @@ fn read_variables(lines: [Str]) -> List<Variable> {
   variables
 }
 
-fn assignment(line: Str) -> Variable? {
+fn assignment(line: Str) -> (Str, Str)? {
   (name, some(rest)) = line.cut(' ') else return none
   value = try (rest.strip_prefix(":=") else rest.strip_prefix("="))
-  Variable { name, value: value.trim_prefix(" ") }
+  (name, value.trim_prefix(" "))
+}
+
+// Whether MAKECMDGOALS is as make left it. Make only sets it if it's given goals.
+pub fn Database.has_own_goals(self) -> Bool {
+  given = @variables.filter(variable => variable.name == "MAKECMDGOALS")
+  if given.is_empty() { return not @entries.any(entry => entry.is_asked_for) }
+  given.all(variable => variable.origin == "# default")
+}
+
+// Whether CURDIR, if it's there, is as make left it. Make says that it's from a makefile, but gives
+// no line. Nor does it for one that's set by --eval.
+pub fn Database.has_own_folder(self) -> Bool {
+  @variables.all(variable => variable.name != "CURDIR" or variable.origin == "# makefile")
+    and not @printed_value("-*-eval-flags-*-").contains("CURDIR")
 }
 
 // A variable's value as it's printed, which is empty if it isn't set.
@@ -215,6 +236,7 @@ fn Entry.add_note(edit self, line: Str) {
   note = line.strip_prefix("#  ") else return
   match note {
     "Phony target (prerequisite of .PHONY)." => @is_phony = true
+    "Command line target." => @is_asked_for = true
     "Implicit rule search has been done." => @is_searched = true
     "File is an intermediate prerequisite." => @is_intermediate = true
     "File has been updated." => @is_updated = true

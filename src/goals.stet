@@ -5,6 +5,7 @@ import ./needs { Need, Needs }
 
 pub type Problem =
   | no_goal
+  | goals_lost
   | unreached(Text)
   | double_colon(Text)
   | spaced(Text)
@@ -15,6 +16,8 @@ pub type Problem =
 pub fn Problem.message(self) -> Text {
   match self {
     :no_goal => "the database has no goal"
+    :goals_lost =>
+      "MAKECMDGOALS wasn't left as make set it, so the database doesn't show make's goals"
     :unreached(name) =>
       "make stopped before it reached {name}. Run it with -k, as in `LC_ALL=C make -pqk`"
     :double_colon(name) => "{name} has a :: rule, which isn't supported"
@@ -51,6 +54,8 @@ pub fn needed(printed: Database) -> Needs {
 }
 
 fn goals_of(printed: Database) -> List<Text> {
+  if not printed.has_own_goals() { fail Problem.goals_lost }
+
   for variable in ["MAKECMDGOALS", ".DEFAULT_GOAL"] {
     value = printed.value(variable)
     goals: List<Text> = value.words().map(word => depfile.without_dot_slash(word).utf8_lossy())

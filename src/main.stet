@@ -104,6 +104,11 @@ fn from_database(options: Options, file: cli.FileOrDash) -> Subject {
 }
 
 fn folder_of(printed: database.Database) -> Path {
+  if not printed.has_own_folder() {
+    reason = "CURDIR wasn't left as make set it, so the database doesn't show where make ran"
+    fail NoSurvey { message: "{reason}. Giving skew -C DIR would do" }
+  }
+
   folder = printed.value("CURDIR")
   if folder == "" {
     fail NoSurvey { message: "the database has no CURDIR, so give -C" }
