@@ -264,6 +264,29 @@ test "a file that make found but didn't rename is found again, unless it's remad
     """)
 }
 
+test "both targets of one recipe are surveyed where make found them" with scenarios {
+  // A pattern names only its other target, and leaves an empty entry under the first's old name.
+  (with_c, with_h, left): (Str, Str, List<Entry>) = each(
+    ("parse.h", "parse.c", [Entry { rule: "parse.c:" }.unreached()]),
+    ("parse.h parse.c", "parse.h parse.c", []),
+  )
+  entries = [
+    rule("fw: old/parse.c old/parse.h"),
+    Entry { ..rule("old/parse.c: | old/parse.y"), also_makes: with_c, seen: :found },
+    source("old/parse.y"),
+    Entry { ..rule("old/parse.h: | old/parse.y"), also_makes: with_h, seen: :found },
+  ]
+  text = database([".DEFAULT_GOAL := fw"], left + entries, vpath)
+  expect_survey(text, ["old/parse.y", "old/parse.c", "old/parse.h"], exit_code: 0, report: """
+    Surveyed 4 files (3 outputs) at 2100-01-01T00:00:00Z.
+    For make's goals: fw
+    No trouble found.
+
+    REBUILT ONCE, AS USUAL (1)
+        fw (missing) has to be made
+    """)
+}
+
 test "a future output isn't remade for a target that a remade input will write" with scenarios {
   found = [rule("a.o: parse.h"), rule("parse.c: FORCE")]
   entries = found.map(entry => Entry { ..entry, seen: :found })
