@@ -185,6 +185,37 @@ def check(seed):
     assert (builds[0].returncode != 0) == ("Missing inputs that no rule makes" in report), context
 
 
+def check_shared_recipe(seed):
+    """Wherever make finds the targets of one recipe, they're surveyed as if each had its own rule."""
+    rng, folder = random.Random(seed), Path(f"shared{seed}")
+    stem = rng.choice(["p", "sub/p"])
+    endings = ["c", "h", "i"][: rng.randint(2, 3)]
+    names = [f"{stem}.{ending}" for ending in endings]
+    for name in [*names, f"{stem}.y", f"{stem}.o", "fw"]:
+        offset = rng.choice([-5 * HOUR] * 9 + OFFSETS[1:] if name.endswith(".y") else OFFSETS)
+        path = folder / rng.choice([".", "away", "away", "far"]) / name
+        path.parent.mkdir(parents=True, exist_ok=True)
+        if offset is not None:
+            path.touch()
+            os.utime(path, ns=(START, START + offset + rng.randrange(SECOND)))
+
+    search = rng.choice(["VPATH = away far", "VPATH = ./far/:away/", "vpath %.h far\nvpath % away far"])
+    users = f"{stem}.o: {rng.choice(names)} ; {WRITE}"
+    users = f"fw: {' '.join(rng.sample([*names, f'{stem}.o'], rng.randint(2, len(names) + 1)))} ; {WRITE}\n{users}"
+    goals = rng.choice([[], rng.sample([*names, "fw"], 2)])
+    shared = [f"{' '.join(f'%.{ending}' for ending in endings)}: %.y", f"{' '.join(names)} &: {stem}.y"]
+
+    def report_for(rule):
+        (folder / "Makefile").write_text(f"{search}\n{users}\n{rule} ; {WRITE}\n")
+        result = survey(folder, "-pqk", *goals)
+        assert result.returncode in (0, 1), (folder, rule, goals, result)
+        return undated(result.stdout)
+
+    apart = report_for(f"{' '.join(names)}: {stem}.y")
+    for rule in shared:
+        assert report_for(rule) == apart, (folder, rule, goals, report_for(rule), apart)
+
+
 def check_own_variable(name, line="", before=(), after=(), goals=()):
     """Make builds the same whatever is done to the variable. So the report has to stay the same too,
     unless make's own value is lost. Returns whether the database was refused for that."""
@@ -239,6 +270,7 @@ def undated(report):
 if shutil.which("make"):
     for seed in range(300):
         check(seed)
+        check_shared_recipe(seed)
     check_own_variables()
 else:
     Path(os.environ["SKIP_FILE"]).write_text("GNU make isn't installed")
