@@ -89,7 +89,8 @@ Databases (`--make`):
   Nothing is predicted on its account, even if one of its users is about to be rebuilt.
 - A missing file without a recipe is never passed over, even under a bare `.SECONDARY:`.
 - A file that make found through VPATH is surveyed where it was found. But if the next build remakes it,
-  it counts as missing from the build's own folder, since make writes it there.
+  it counts as missing from the build's own folder, since make writes it there. The targets of one recipe
+  are each found and judged by themselves.
 
 Files:
 - Links are followed. A dangling link, a loop of links or a name that's too long counts as missing.

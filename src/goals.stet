@@ -2,6 +2,7 @@
 import ./database { Database, Entry }
 import ./depfile
 import ./needs { Need, Needs }
+import ./vpath { SearchPaths }
 
 pub type Problem =
   | no_goal
@@ -34,11 +35,7 @@ pub fn needed(printed: Database) -> Needs {
   index.check_spaces(goals.map(goal => goal[..]))
 
   var walk = Walk { numbers: List.filled(printed.entries.size, none) }
-  for goal in goals {
-    // Make renames a file that it finds through VPATH, and needn't remake.
-    names = [goal] + printed.search_paths.places(goal)
-    walk.start(index, index.find(names.first_where(name => index.has(name)) else goal))
-  }
+  for goal in goals { walk.start(index, index.find_goal(goal)) }
 
   makefiles = listed_makefiles(index, printed.value("MAKEFILE_LIST"))
   for makefile in makefiles { walk.start(index, makefile) }
@@ -118,6 +115,7 @@ fn is_archive_member(name: Str) -> Bool {
 // The database's entries, by name.
 type Index {
   entries: [Entry],
+  search_paths: SearchPaths,
   positions: Map<Str, Size> = Map(),
   repeated: Set<Str> = Set(),
   spaced: Map<Str, List<Size>> = Map(),  // those with a space in their names, by their first words
@@ -128,7 +126,7 @@ type Index {
 
 fn Index.new(printed: Database) -> Index {
   keeps_going = printed.printed_value("MAKEFLAGS").cut(' ').0.has('k')
-  var index = Index { entries: printed.entries, keeps_going }
+  var index = Index { entries: printed.entries, search_paths: printed.search_paths, keeps_going }
   for position, entry in printed.entries {
     edit kept = index.positions.get_or_insert(entry.name, position)
     if kept != position and is_looked_at(entry) {
@@ -155,6 +153,24 @@ fn Index.find(self, name: Str) -> Size {
   if @positions.get(name) is some(position) { return position }
   if @has(name) { fail Problem.double_colon(name) }
   fail Problem.unreached(name)
+}
+
+// A file that make finds through VPATH has two names. Its entry only has one of them, but a goal,
+// or another target of its recipe, may call it by either.
+fn Index.find_by_either_name(self, name: Str) -> Size {
+  if @has(name) { @find(name) } else { @find_by_other_name(name) else @find(name) }
+}
+
+fn Index.find_by_other_name(self, name: Str) -> Size? {
+  others = @search_paths.places(name) + @search_paths.names_for(name)
+  @find(try others.first_where(other => @has(other)))
+}
+
+// A pattern that also makes a file that's been renamed leaves an empty entry under the old name.
+fn Index.find_goal(self, name: Str) -> Size {
+  position = @find_by_either_name(name)
+  is_leftover = @makers.has(name) and not is_looked_at(@entries[position])
+  if is_leftover { @find_by_other_name(name) else position } else { position }
 }
 
 // A name with a space looks like several, each of which may be a file too. But it can only be meant
@@ -213,7 +229,7 @@ fn Index.need(self, position: Size) -> Need {
   }
 
   if entry.is_updated and (maker is not none or not entry.also_makes.is_empty()) {
-    others = entry.also_makes.map(name => @find(name)) + [maker else position]
+    others = entry.also_makes.map(name => @find_by_either_name(name)) + [maker else position]
     @share_inputs(position, others, edit need)
   }
 

@@ -158,3 +158,16 @@ test "a recipe from --eval isn't one of make's own" {
   text = for_goal("a", [rule("a:")]).replace("(from 'Makefile', line 2)", "(built-in)")
   expect needed(database.parse(text)).files[0].recipe == :command
 }
+
+test "another target's inputs are shared, whichever of its two names make gives it" {
+  (listed, printed_as): (Str, Str) = each(("p.c", "src/p.c"), ("src/p.c", "p.c"))
+  entries = [
+    printed.Entry { ..rule("p.h: p.y"), also_makes: listed },
+    rule("{printed_as}: p.y e"),
+    source("p.y"),
+    source("e"),
+  ]
+  text = printed.database([".DEFAULT_GOAL := p.h"], entries, "vpath %.c src")
+  expect rules_in(text) == ["p.h: p.y e", "p.y:", "e:"]
+  expect refusal(text.replace("vpath %.c", "vpath %.h")) == :unreached(listed)
+}

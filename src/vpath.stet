@@ -32,6 +32,14 @@ pub fn SearchPaths.places(self, name: Str) -> List<Text> {
     .flat_map(path => path.folders.map(folder => "{folder}/{name}"))
 }
 
+// The names for which make would try this place.
+pub fn SearchPaths.names_for(self, place: Str) -> List<Text> {
+  @paths
+    .flat_map(path => path.folders.filter_map(folder => place.strip_prefix("{folder}/")))
+    .filter(name => @places(name).has(place))
+    .map(name => "{name}")
+}
+
 fn matches(pattern: Str, name: Str) -> Bool {
   (start, some(end)) = pattern.cut('%') else return name == pattern
   name.strip_prefix(start) is some(rest) and rest.ends_with(end)
