@@ -43,6 +43,8 @@ test "a recipe does nothing if it would in a list, and is never a rule" {
     (" @:\n\t# no\n\t-true", :idle),
     ("\\\n\t@:", :idle),
     ("@:\n\tcc", :command),
+    ("@# no \\\n\tcc", :command),
+    ("@# no \\\n\t# no \\\n\ttrue", :idle),
     ("cc \\\\", :command),
     ("cc \\\n", :command),
     ("cc \\\nb: c \\\n# Files", :command),

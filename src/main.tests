@@ -169,3 +169,15 @@ test "a target that can't be built is blocked, though its recipe does nothing" w
         a.o (missing) needs headers (missing), which can't be made
     """)
 }
+
+test "a command after a continued comment writes its target" with scenarios {
+  rules = "fw: v.h ; touch $@\nv.h:\n\t@# the build number \\\n\techo 1 > $@\n"
+  expect_survey(rules, exit_code: 0, report: """
+    Surveyed 2 files (2 outputs) at 2100-01-01T00:00:00Z.
+    No trouble found.
+
+    REBUILT ONCE, AS USUAL (2)
+        v.h (missing) has to be made
+        fw (missing) has to be made
+    """)
+}
