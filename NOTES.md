@@ -49,7 +49,9 @@ Lists:
   `|` or `&:` or as a list's last byte, and a stray carriage return, form feed or vertical tab.
 - A target with no inputs and no command, as `-MP` writes, isn't an output. If it's missing, what
   depends on it is rebuilt forever, as is what depends on a phony target. A line of a recipe is a
-  command unless it's blank, a comment, `:` or `true`, and nothing more is read from it.
+  command unless it's blank, a comment, `:` or `true`, and nothing more is read from it. A comment ends at
+  the newline even if it's continued, and what follows is judged the same way, though `@`, `+` and `-` are
+  no longer make's there.
 - A missing output never appears if it's given a recipe, after `;` or a tab, and no rule gives it a
   command. It's then reported like a missing `FORCE: ;`, but counts among the outputs. So it's only a root
   if a real output depends on it, directly or through others like it. This leaves out one that can't be

@@ -256,7 +256,7 @@ fn read_recipe(lines: [Str], edit at: Size) -> Recipe {
     var command = copy first.bytes[1..]
     at += 1
     while is_continued(command) and lines.get(at) is some(next) {
-      command[command.size - 1] = ' '
+      command[command.size - 1] = '\n'
       command.extend(next.bytes.strip_prefix(first.bytes[..1]) else next.bytes)
       at += 1
     }

@@ -66,7 +66,7 @@ const suffixes: List<Text> = [
 
 const blank = ascii_set(" \t")
 const escapable = ascii_set(" #:")
-const recipe_padding = ascii_set(" \t@+-")
+const recipe_padding = ascii_set(" \t\n@+-")
 const byte_order_mark = "\u{feff}"
 
 pub fn parse(contents: [u8]) -> Depfile {
@@ -86,7 +86,8 @@ fn Depfile.add(edit self, take rule: Rule) {
   if not rule.targets.is_empty() { @rules.push(rule) }
 }
 
-// Joins each line that ends in a backslash to the next, and gives the number of the first.
+// Joins each line that ends in a backslash to the next, and gives the number of the first. A
+// newline takes the backslash's place.
 fn logical_lines(contents: [u8]) -> List<(Int, List<u8>)> {
   var lines = List<(Int, List<u8>)>(), line_number = 0, is_continued = false
   for raw in contents.split('\n') {
@@ -100,7 +101,7 @@ fn logical_lines(contents: [u8]) -> List<(Int, List<u8>)> {
     joined.extend(line)
     if is_continued {
       joined.truncate(joined.size - backslashes.ceil_div(2))  // Each pair before it stands for one.
-      joined.push(' ')
+      joined.push('\n')
     }
   }
 
@@ -108,22 +109,24 @@ fn logical_lines(contents: [u8]) -> List<(Int, List<u8>)> {
   lines
 }
 
-fn add_line(edit rules: List<Rule>, line: [u8]) {
-  if line.starts_with("\t") and not rules.is_empty() {
+fn add_line(edit rules: List<Rule>, joined: [u8]) {
+  if joined.starts_with("\t") and not rules.is_empty() {
     edit rule = rules[rules.size - 1]
-    rule.recipe = rule.recipe.plus(read_recipe(line))
+    rule.recipe = rule.recipe.plus(read_recipe(joined))
     return
   }
 
+  line = joined.map(byte => if byte == '\n' { u8(' ') } else { byte })
   trimmed = line.trim_start()
   if trimmed.is_empty() or trimmed.starts_with("#") { return }
   if line.starts_with("\t") { fail Problem.stray_recipe }
   first_word = trimmed[..trimmed.find_in(blank) else trimmed.size]
   if directives.any(directive => first_word == directive.bytes) { fail Problem.directive }
-  rules.push(parse_rule(line))
+  rules.push(parse_rule(line, joined))
 }
 
-fn parse_rule(line: [u8]) -> Rule {
+// `joined` is the same line with its newlines, which only a recipe tells from spaces.
+fn parse_rule(line: [u8], joined: [u8]) -> Rule {
   var at: Size = 0
   var rule = Rule { targets: read_names(line, edit at) }
   if line[at..].starts_with("&:") { at += 1 }  // `a b &: c` makes both at once.
@@ -140,7 +143,7 @@ fn parse_rule(line: [u8]) -> Rule {
   match line.get(at) {
     some(':') => fail Problem.second_colon
     some('|' | '&') => fail Problem.not_a_rule
-    some(';') => rule.recipe = read_recipe(line[at + 1..])
+    some(';') => rule.recipe = read_recipe(joined[at + 1..])
     else => {}
   }
 
@@ -153,10 +156,15 @@ fn parse_rule(line: [u8]) -> Rule {
   rule
 }
 
-// Reads one line of a recipe. That of `FORCE: ;` or `FORCE: ; @:` does nothing.
+// Reads one line of a recipe, which has a newline wherever it's continued. That of `FORCE: ;` or
+// `FORCE: ; @:` does nothing.
 pub fn read_recipe(line: [u8]) -> Recipe {
-  command = line[line.skip(0, recipe_padding)..].trim_end()
-  if command is [] | [':'] | ['#', ..] or command == "true".bytes { :idle } else { :command }
+  var command = line[line.skip(0, recipe_padding)..].trim_end()
+
+  // The shell ends a comment at the newline, even after a backslash.
+  while command.starts_with("#") { command = command[command.find_or_end('\n')..].trim_start() }
+
+  if command is [] | [':'] or command == "true".bytes { :idle } else { :command }
 }
 
 fn check_target(target: Str) {
