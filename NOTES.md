@@ -1,11 +1,12 @@
 # Notes
 
 ## Open questions
-1. Should an endless rebuild leave the report if it has an accepted cause and another one? For now it stays,
-   under the other root, if that never expires either (rule 3). If the other is a future date, it leaves, since
-   it won't stop at that date (rule 5). That date is still named as a root.
-2. Should accepting a target also excuse a circle that one of its dependencies closes? For now the circle stays
-   a root, since it may rebuild the other files in it forever, and the report has no other sign of that (rule 3).
+1. Is a missing output trusted to write a target whose recipe does nothing, even if it's order-only? For now it is,
+   and only a phony target has to be an ordinary input. So with `headers: config.h | out` and no out yet, it takes
+   a survey after the first build to show that `headers` never appears.
+2. Should a file that has only a built-in recipe be a source even if it has inputs? For now it's an output, as a.o
+   has to be. But then logo.bin is one too, if a rule gives it an input, or if make reaches it before logo.bin.o
+   and so drops the other half of the circle. If it's dated ahead and has an ordinary input, I'm told to remove it.
 
 ## Rules that must always hold
 1. Nothing of mine is built, written or touched.
@@ -50,8 +51,8 @@ Lists:
 - A target with no inputs and no command, as `-MP` writes, isn't an output. If it's missing, what
   depends on it is rebuilt forever, as is what depends on a phony target. A line of a recipe is a
   command unless it's blank, a comment, `:` or `true`, and nothing more is read from it. A comment ends at
-  the newline even if it's continued, and what follows is judged the same way, though `@`, `+` and `-` are
-  no longer make's there.
+  the newline even if it's continued, and what follows is judged the same way. But there a leading `@`, `+`
+  or `-` goes to the shell, and so makes it a command.
 - A missing output never appears if it's given a recipe, after `;` or a tab, and no rule gives it a
   command. It's then reported like a missing `FORCE: ;`, but counts among the outputs. So it's only a root
   if a real output depends on it, directly or through others like it. This leaves out one that can't be
@@ -152,9 +153,10 @@ Accepted targets (`--accept`):
   look alike there, so they match each other. Each NAME that's refused is named.
 - The accepted targets are named after all the other opening lines, once each, in the order given.
 - An accepted target leaves the roots, also as a folder that its own outputs depend on, or as a dangling link
-  that would stay older than an input. A circle stays.
+  that would stay older than an input. A circle through it is still a root.
 - An endless rebuild that's put down to an accepted target is put down to another root that causes it and never
-  expires, or else isn't listed at all, even as rebuilt once. Every other finding stays, with its expiry.
+  expires, or else isn't listed at all, even as rebuilt once. A future date that shares in it is still a root.
+  Every other finding stays, with its expiry.
 - Accepting never adds a root, or removes another. So a link that an accepted target forces isn't named for
   staying older than an input, and a missing target behind an accepted one has to be accepted too.
 - If an ordinary rebuild is for a link whose own line is left out, its line says where that link leads.
