@@ -1,13 +1,5 @@
 # Notes
 
-## Open questions
-1. Is a missing output trusted to write a target whose recipe does nothing, even if it's order-only? For now it is,
-   and only a phony target has to be an ordinary input. So with `headers: config.h | out` and no out yet, it takes
-   a survey after the first build to show that `headers` never appears.
-2. Should a file that has only a built-in recipe be a source even if it has inputs? For now it's an output, as a.o
-   has to be. But then logo.bin is one too, if a rule gives it an input, or if make reaches it before logo.bin.o
-   and so drops the other half of the circle. If it's dated ahead and has an ordinary input, I'm told to remove it.
-
 ## Rules that must always hold
 1. Nothing of mine is built, written or touched.
 2. Every rebuild that's predicted comes with a chain of real times, or a missing file.
@@ -86,6 +78,7 @@ Databases (`--make`):
 - A file that only has `.DEFAULT`'s recipe is an output, unless it's dated ahead. Then it's an input to touch.
 - A file with no inputs, not even order-only ones, whose only recipe is built into make, is a source. So is one
   whose built-in rules lead only through missing intermediate files to no input. Those files aren't counted.
+  A file with a built-in recipe and any other input is an output.
 - A missing intermediate file that has a recipe is passed over if each of its users exists or is passed
   over too. It isn't counted or listed, and its users take its inputs, which are order-only if either
   dependency was. A goal, a makefile or a phony target is never passed over, and a phony user doesn't exist.
