@@ -1,24 +1,7 @@
 // These tests run the real main with --accept, on a simulated machine.
-import server/scenarios { CommandResult, run_command }
-import ./main
+import server/scenarios
+import ./command { expect_refusal, expect_report }
 import ./printed { Entry, for_goal, phony, rule, source }
-
-// Surveys the text on standard input in a folder that holds only `files`.
-fn expect_result(arguments: Str, input: Str, files: [Text], expected: CommandResult) {
-  scenarios.run(main.main, autostart: false, () => {
-    for name in files { scenarios.write_file(name, "\n") }
-    expect run_command("--now 2100-01-01T00:00:00Z -C . {arguments} -", input: input) == expected
-  })
-}
-
-fn expect_report(arguments: Str, input: Str, files: [Text], exit_code: Int, report: Str) {
-  expect_result(arguments, input, files, CommandResult { exit_code, stdout: "{report}\n" })
-}
-
-fn expect_refusal(arguments: Str, input: Str, files: [Text], message: Str) {
-  expected = CommandResult { exit_code: 2, stderr: "skew: {message}\n" }
-  expect_result(arguments, input, files, expected)
-}
 
 test "an accepted target is no trouble, and nor is what it forces" with scenarios {
   rules = ".PHONY: FORCE\nbuild_id.h: FORCE\nmain.o: main.c build_id.h\nout.elf: main.o\n"
@@ -82,14 +65,14 @@ test "a target in a database can be accepted, if the goals need it" with scenari
     rule("main.o: main.c build_id.h"),
   ])
   files: List<Text> = ["build_id.h", "main.c", "main.o"]
-  expect_report("--accept FORCE --make", text, files, exit_code: 0, report: """
+  expect_report("-C . --accept FORCE --make", text, files, exit_code: 0, report: """
     Surveyed 4 files (2 outputs) at 2100-01-01T00:00:00Z.
     For make's goals: all
     Accepted as meant: FORCE
     No trouble found.
     """)
-  expect_refusal("--accept clean --make", text, files, not_covered("clean"))
-  expect_refusal("--accept main.c --make", text, [], not_allowed("main.c"))
+  expect_refusal("-C . --accept clean --make", text, files, not_covered("clean"))
+  expect_refusal("-C . --accept main.c --make", text, [], not_allowed("main.c"))
 }
 
 test "a target that isn't a root can be accepted" with scenarios {

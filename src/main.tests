@@ -1,13 +1,10 @@
 // These tests run the real main on a simulated machine. test/ has those that need a real disk.
 import server/scenarios { CommandResult, run_command, start_command }
+import ./command { expect_report, refusal }
 
 fn with_tool(scene: fn()) {
   files: [(Str, [u8]); 3] = [("fw/out/a.d", "a.o: a.c\n"), ("fw/a.c", ""), ("bad.d", "\na: $(B)\n")]
   scenarios.run(main, autostart: false, files: files, scene)
-}
-
-fn refusal(message: Str) -> CommandResult {
-  CommandResult { exit_code: 2, stderr: "skew: {message}\n" }
 }
 
 test "a list can be a file, a folder or standard input" with scenarios {
@@ -54,18 +51,11 @@ test "a reader that goes away ends the tool with 141" with scenarios {
   })
 }
 
-// Surveys `rules` in a folder that holds only the sources, and expects this exit code and report.
-fn expect_survey(rules: Str, options: Str = "", exit_code: Int, report: Str) {
-  scenarios.run(main, autostart: false, () => {
-    for source in ["a.c", "b.c", "b.h", "c.h", "parse.y"] { scenarios.write_file(source, "\n") }
-    scenarios.write_file("rules.d", rules)
-    expect run_command("--now 2100-01-01T00:00:00Z {options} rules.d")
-      == CommandResult { exit_code, stdout: "{report}\n" }
-  })
-}
+const sources: List<Text> = ["a.c", "b.c", "b.h", "c.h", "parse.y"]
 
 test "a folder that its own outputs depend on is a root" with scenarios {
-  expect_survey("out/a.o: a.c out\nout/b.o: b.c out\nout: ; mkdir out\n", exit_code: 1, report: """
+  rules = "out/a.o: a.c out\nout/b.o: b.c out\nout: ; mkdir out\n"
+  expect_report("", rules, sources, exit_code: 1, report: """
     Surveyed 5 files (3 outputs) at 2100-01-01T00:00:00Z.
 
     ROOTS OF THE TROUBLE (1)
@@ -80,7 +70,8 @@ test "a folder that its own outputs depend on is a root" with scenarios {
 }
 
 test "that folder may be spelled another way" with scenarios {
-  expect_survey("./out/a.o: a.c out/\nout/: ; mkdir out\n", "--roots", exit_code: 1, report: """
+  rules = "./out/a.o: a.c out/\nout/: ; mkdir out\n"
+  expect_report("--roots", rules, sources, exit_code: 1, report: """
     Surveyed 3 files (2 outputs) at 2100-01-01T00:00:00Z.
 
     ROOTS OF THE TROUBLE (1)
@@ -91,7 +82,7 @@ test "that folder may be spelled another way" with scenarios {
 
 test "a folder that's order-only or higher up is no trouble" with scenarios {
   rules = "out/a.o: a.c | out\nout/sub/b.o: b.c out\nout: ; mkdir -p out/sub\n"
-  expect_survey(rules, exit_code: 0, report: """
+  expect_report("", rules, sources, exit_code: 0, report: """
     Surveyed 5 files (3 outputs) at 2100-01-01T00:00:00Z.
     No trouble found.
 
@@ -103,7 +94,8 @@ test "a folder that's order-only or higher up is no trouble" with scenarios {
 }
 
 test "a missing target whose recipe does nothing never appears" with scenarios {
-  expect_survey("a.o: a.c headers\nheaders: b.h ;\nfw.elf: a.o\n", exit_code: 1, report: """
+  rules = "a.o: a.c headers\nheaders: b.h ;\nfw.elf: a.o\n"
+  expect_report("", rules, sources, exit_code: 1, report: """
     Surveyed 5 files (3 outputs) at 2100-01-01T00:00:00Z.
 
     ROOTS OF THE TROUBLE (1)
@@ -119,7 +111,7 @@ test "a missing target whose recipe does nothing never appears" with scenarios {
 
 test "that recipe may be in any of its rules" with scenarios {
   rules = "a.o: a.c headers\nheaders: b.h\n\t@:\nheaders: c.h\n"
-  expect_survey(rules, "--roots", exit_code: 1, report: """
+  expect_report("--roots", rules, sources, exit_code: 1, report: """
     Surveyed 5 files (2 outputs) at 2100-01-01T00:00:00Z.
 
     ROOTS OF THE TROUBLE (1)
@@ -129,23 +121,21 @@ test "that recipe may be in any of its rules" with scenarios {
 }
 
 test "an input that's about to be rebuilt may write such a target" with scenarios {
-  expect_survey(
-    "a.o: a.c parse.h\nparse.h: parse.c ;\nparse.c: parse.y\n",
-    exit_code: 0,
-    report: """
-      Surveyed 5 files (3 outputs) at 2100-01-01T00:00:00Z.
-      No trouble found.
+  rules = "a.o: a.c parse.h\nparse.h: parse.c ;\nparse.c: parse.y\n"
+  expect_report("", rules, sources, exit_code: 0, report: """
+    Surveyed 5 files (3 outputs) at 2100-01-01T00:00:00Z.
+    No trouble found.
 
-      REBUILT ONCE, AS USUAL (3)
-          parse.c (missing) has to be made
-          parse.h (missing) has to be made
-          a.o (missing) has to be made
-      """,
-  )
+    REBUILT ONCE, AS USUAL (3)
+        parse.c (missing) has to be made
+        parse.h (missing) has to be made
+        a.o (missing) has to be made
+    """)
 }
 
 test "a target with no recipe at all is expected to be made" with scenarios {
-  expect_survey("a.o: a.c headers\nheaders: b.h\n", exit_code: 0, report: """
+  rules = "a.o: a.c headers\nheaders: b.h\n"
+  expect_report("", rules, sources, exit_code: 0, report: """
     Surveyed 4 files (2 outputs) at 2100-01-01T00:00:00Z.
     No trouble found.
 
@@ -156,7 +146,8 @@ test "a target with no recipe at all is expected to be made" with scenarios {
 }
 
 test "a target that can't be built is blocked, though its recipe does nothing" with scenarios {
-  expect_survey("a.o: a.c headers\nheaders: gone.h ;\n", exit_code: 1, report: """
+  rules = "a.o: a.c headers\nheaders: gone.h ;\n"
+  expect_report("", rules, sources, exit_code: 1, report: """
     Surveyed 4 files (2 outputs) at 2100-01-01T00:00:00Z.
 
     ROOTS OF THE TROUBLE (1)
@@ -172,7 +163,7 @@ test "a target that can't be built is blocked, though its recipe does nothing" w
 
 test "a command after a continued comment writes its target" with scenarios {
   rules = "fw: v.h ; touch $@\nv.h:\n\t@# the build number \\\n\techo 1 > $@\n"
-  expect_survey(rules, exit_code: 0, report: """
+  expect_report("", rules, sources, exit_code: 0, report: """
     Surveyed 2 files (2 outputs) at 2100-01-01T00:00:00Z.
     No trouble found.
 

@@ -1,27 +1,9 @@
 // These tests run the real main on a simulated machine, with databases that make printed there.
-import server/scenarios { CommandResult, run_command }
-import ./main
+import server/scenarios { run_command }
+import ./command { expect_refusal, expect_report, refusal, with_files }
 import ./printed { Entry, built_in, database, for_goal, intermediate, phony, rule, source }
 
-const options = "--now 2100-01-01T00:00:00Z -C ."
-
-// Surveys a database in a folder that holds only `files`, and expects this exit code and report.
-fn expect_survey(text: Str, files: [Text], more: Str = "", exit_code: Int, report: Str) {
-  scenarios.run(main.main, autostart: false, () => {
-    for name in files { scenarios.write_file(name, "\n") }
-    scenarios.write_file("make.db", text)
-    expected = CommandResult { exit_code, stdout: "{report}\n" }
-    expect run_command("{options} {more} --make make.db") == expected
-    expect run_command("{options} {more} --make -", input: text) == expected
-  })
-}
-
-fn expect_refusal(text: Str, arguments: Str = "--make -", message: Str) {
-  scenarios.run(main.main, autostart: false, () => {
-    expect run_command("{options} {arguments}", input: text)
-      == CommandResult { exit_code: 2, stderr: "skew: {message}\n" }
-  })
-}
+const by_make = "-C . --make"
 
 test "just what the goal needs is surveyed" with scenarios {
   banner = "define BANNER\n# Files\n\nbuild/main.o: invented.h\nendef"
@@ -46,7 +28,7 @@ test "just what the goal needs is surveyed" with scenarios {
       rule("build/fw.bin: build/fw.elf"),
     ],
   )
-  expect_survey(text, ["Makefile", "src/main.c", "VERSION"], exit_code: 0, report: """
+  expect_report(by_make, text, ["Makefile", "src/main.c", "VERSION"], exit_code: 0, report: """
     Surveyed 8 files (5 outputs) at 2100-01-01T00:00:00Z.
     For make's goals: all
     No trouble found.
@@ -64,7 +46,7 @@ test "names are plain, and are those that make found" with scenarios {
   names: List<Text> = ["src/app.c", "h#x.h", "d$x.h", "c:x.h", "k=v.h", "b[1].h"]
   entries = [rule("app: app.o app.o"), rule("app.o: {names.join(" ")}")]
   text = for_goal("app", entries + names.map(name => source(name)))
-  expect_survey(text, names, exit_code: 0, report: """
+  expect_report(by_make, text, names, exit_code: 0, report: """
     Surveyed 8 files (2 outputs) at 2100-01-01T00:00:00Z.
     For make's goals: app
     No trouble found.
@@ -83,7 +65,7 @@ test "a target without a recipe never appears, or else is no output" with scenar
     source("a.h"),
     source("b.h"),
   ])
-  expect_survey(text, ["a.c", "a.h", "b.h"], exit_code: 1, report: """
+  expect_report(by_make, text, ["a.c", "a.h", "b.h"], exit_code: 1, report: """
     Surveyed 5 files (2 outputs) at 2100-01-01T00:00:00Z.
     For make's goals: a.o
 
@@ -105,7 +87,7 @@ test "an order-only phony target doesn't make such a target appear" with scenari
     rule("main.o: main.c headers"),
     source("config.h"),
   ])
-  expect_survey(text, ["main.c", "config.h"], exit_code: 1, report: """
+  expect_report(by_make, text, ["main.c", "config.h"], exit_code: 1, report: """
     Surveyed 4 files (2 outputs) at 2100-01-01T00:00:00Z.
     For make's goals: main.o
 
@@ -123,8 +105,7 @@ test "a file that's dated ahead is to be touched if no rule of its own makes it"
   header =
     each(Entry { rule: "a.h: b.h", seen: :found }, Entry { ..source("a.h"), recipe: "by .DEFAULT" })
   text = for_goal("a.o", [rule("a.o: a.h"), header, source("b.h")])
-  scenarios.run(main.main, autostart: false, () => {
-    for name in ["a.h", "b.h"] { scenarios.write_file(name, "\n") }
+  with_files(["a.h", "b.h"], () => {
     report = run_command("--now 1970-01-01T00:00:00Z -C . --make -", input: text).stdout
     expect report.contains("(1)\n  Inputs dated in the future. Touch each.\n    a.h (")
     expect not report.contains("Remove") and not report.contains("b.h")
@@ -139,8 +120,7 @@ fn with_logo() -> Text {
 // The roots of a survey that takes all of `files` to be dated ahead.
 fn roots_when_ahead(arguments: Str, input: Str, files: [Text]) -> List<Text> {
   var lines = List<Text>()
-  scenarios.run(main.main, autostart: false, () => {
-    for name in files { scenarios.write_file(name, "\n") }
+  with_files(files, () => {
     report = run_command("--now 1970-01-01T00:00:00Z -C . --roots {arguments} -", input: input)
     roots = report.stdout.lines().filter(line => line.starts_with("  "))
     lines = roots.map(line => "{line.trim().cut_text(" (").0}")
@@ -155,7 +135,7 @@ test "a file with no inputs and only a built-in recipe is an input to touch" wit
 }
 
 test "nothing can make such a file if it's missing" with scenarios {
-  expect_survey(with_logo(), [], exit_code: 1, report: """
+  expect_report(by_make, with_logo(), [], exit_code: 1, report: """
     Surveyed 3 files (2 outputs) at 2100-01-01T00:00:00Z.
     For make's goals: fw
 
@@ -185,7 +165,7 @@ test "a future output with no inputs is to be touched, in a database or a list" 
 
 test "a goal without a recipe is no trouble" with scenarios {
   text = for_goal("all", [Entry { rule: "all: fw.bin" }, rule("fw.bin:")])
-  expect_survey(text, ["fw.bin"], exit_code: 0, report: """
+  expect_report(by_make, text, ["fw.bin"], exit_code: 0, report: """
     Surveyed 2 files (2 outputs) at 2100-01-01T00:00:00Z.
     For make's goals: all
     No trouble found.
@@ -202,7 +182,7 @@ test "an intermediate file is passed over unless a missing file needs it" with s
     intermediate("app.o: app.c"),
     rule("fw.img: boot.bin app.o"),
   ])
-  expect_survey(text, ["boot.bin", "gen.sh", "app.c"], exit_code: 0, report: """
+  expect_report(by_make, text, ["boot.bin", "gen.sh", "app.c"], exit_code: 0, report: """
     Surveyed 5 files (3 outputs) at 2100-01-01T00:00:00Z.
     For make's goals: fw.img
     No trouble found.
@@ -226,7 +206,8 @@ test "the report names the goals, and says that there were other databases" with
       Entry { ..phony("drivers:"), recipe: "$(MAKE) -C drv" },
     ],
   )
-  expect_survey("make -C drv\n{inner}{outer}", ["a.c"], "--roots", exit_code: 1, report: """
+  text = "make -C drv\n{inner}{outer}"
+  expect_report("--roots {by_make}", text, ["a.c"], exit_code: 1, report: """
     Surveyed 3 files (1 output) at 2100-01-01T00:00:00Z.
     For make's goals: drivers a.o
     Only the last of 2 databases was read.
@@ -241,7 +222,7 @@ const vpath = "# General ('VPATH' variable) search path:\n# nowhere:old"
 
 test "a goal that make found through VPATH keeps its own name in the heading" with scenarios {
   text = database([".DEFAULT_GOAL := app"], [Entry { ..rule("old/app:"), seen: :found }], vpath)
-  expect_survey(text, ["old/app"], exit_code: 0, report: """
+  expect_report(by_make, text, ["old/app"], exit_code: 0, report: """
     Surveyed 1 file (1 output) at 2100-01-01T00:00:00Z.
     For make's goals: app
     No trouble found.
@@ -253,7 +234,7 @@ test "a file that make found but didn't rename is found again, unless it's remad
   entries = found.map(entry => Entry { ..entry, seen: :found })
   text = database([".DEFAULT_GOAL := app"], entries + [rule("gen.h:")], vpath)
   files: List<Text> = ["old/a.c", "old/lib.a", "old/app", "old/gen.h"]
-  expect_survey(text, files, exit_code: 0, report: """
+  expect_report(by_make, text, files, exit_code: 0, report: """
     Surveyed 4 files (3 outputs) at 2100-01-01T00:00:00Z.
     For make's goals: app
     No trouble found.
@@ -277,14 +258,20 @@ test "both targets of one recipe are surveyed where make found them" with scenar
     Entry { ..rule("old/parse.h: | old/parse.y"), also_makes: with_h, seen: :found },
   ]
   text = database([".DEFAULT_GOAL := fw"], left + entries, vpath)
-  expect_survey(text, ["old/parse.y", "old/parse.c", "old/parse.h"], exit_code: 0, report: """
-    Surveyed 4 files (3 outputs) at 2100-01-01T00:00:00Z.
-    For make's goals: fw
-    No trouble found.
+  expect_report(
+    by_make,
+    text,
+    ["old/parse.y", "old/parse.c", "old/parse.h"],
+    exit_code: 0,
+    report: """
+      Surveyed 4 files (3 outputs) at 2100-01-01T00:00:00Z.
+      For make's goals: fw
+      No trouble found.
 
-    REBUILT ONCE, AS USUAL (1)
-        fw (missing) has to be made
-    """)
+      REBUILT ONCE, AS USUAL (1)
+          fw (missing) has to be made
+      """,
+  )
 }
 
 test "a future output isn't remade for a target that a remade input will write" with scenarios {
@@ -296,11 +283,10 @@ test "a future output isn't remade for a target that a remade input will write" 
 }
 
 test "names start from CURDIR, unless -C is given" with scenarios {
-  scenarios.run(main.main, autostart: false, () => {
-    scenarios.write_file("f$w/a.c", "\n")
+  with_files(["f$w/a.c"], () => {
     entries = [rule("a.o: a.c"), source("a.c")]
     text = database([printed.own_folder("f$$w"), ".DEFAULT_GOAL := a.o"], entries)
-    expect run_command("{options} --make -", input: text).exit_code == 1
+    expect run_command("--now 2100-01-01T00:00:00Z -C . --make -", input: text).exit_code == 1
     expect run_command("--now 2100-01-01T00:00:00Z --make -", input: text).exit_code == 0
     expect run_command("--make -", input: database([".DEFAULT_GOAL := a.o"], entries)).stderr
       == "skew: the database has no CURDIR, so give -C\n"
@@ -320,18 +306,15 @@ fn with_release(variables: [Text]) -> Text {
 
 test "a database is refused if make didn't set MAKECMDGOALS itself" with scenarios {
   message = "MAKECMDGOALS wasn't left as make set it, so the database doesn't show make's goals"
-  expect_refusal(with_release(["MAKECMDGOALS = all"]), message: message)
+  expect_refusal(by_make, with_release(["MAKECMDGOALS = all"]), [], message)
 }
 
 test "so is one where it didn't set CURDIR, unless -C is given" with scenarios {
   text = with_release(["CURDIR := .", printed.own_goals("release")])
-  scenarios.run(main.main, autostart: false, () => {
-    reason = "CURDIR wasn't left as make set it, so the database doesn't show where make ran"
-    expect run_command("--make -", input: text)
-      == CommandResult { exit_code: 2, stderr: "skew: {reason}. Giving skew -C DIR would do\n" }
-  })
+  reason = "CURDIR wasn't left as make set it, so the database doesn't show where make ran"
+  expect_refusal("--make", text, [], "{reason}. Giving skew -C DIR would do")
 
-  expect_survey(text, ["main.c", "key.pem"], exit_code: 0, report: """
+  expect_report(by_make, text, ["main.c", "key.pem"], exit_code: 0, report: """
     Surveyed 4 files (2 outputs) at 2100-01-01T00:00:00Z.
     For make's goals: release
     No trouble found.
@@ -359,7 +342,7 @@ test "a database that can't be surveyed whole exits with 2, and says why" with s
     (for_goal("", built), "the database has no goal"),
     (for_goal("$(dir a)", built), "the database is unclear about .DEFAULT_GOAL = $(dir a)"),
   )
-  expect_refusal(text, message: message)
+  expect_refusal(by_make, text, [], message)
 }
 
 test "--make is given once, and with no LIST" with scenarios {
@@ -369,5 +352,7 @@ test "--make is given once, and with no LIST" with scenarios {
     ("--make - a.d", "--make can't be given with a LIST"),
     ("--make x.db", "x.db: no such file or folder"),
   )
-  expect_refusal(for_goal("a", [rule("a:")]), arguments, message)
+  with_files([], () => {
+    expect run_command("-C . {arguments}", input: for_goal("a", [rule("a:")])) == refusal(message)
+  })
 }
