@@ -43,6 +43,23 @@ test "a target that isn't accepted is still trouble" with scenarios {
     """)
 }
 
+test "a forced rebuild is listed if another root keeps it going too" with scenarios {
+  rules = ".PHONY: FORCE\nbuild_id.h: FORCE\nmain.o: build_id.h gone.h\ngone.h:\nfw.elf: main.o\n"
+  expect_report("--accept FORCE", rules, ["build_id.h"], exit_code: 1, report: """
+    Surveyed 4 files (3 outputs) at 2100-01-01T00:00:00Z.
+    Accepted as meant: FORCE
+
+    ROOTS OF THE TROUBLE (1)
+      Missing inputs whose rules are empty. Restore each, or remove the list that names it.
+        gone.h (missing); never expires by itself
+
+    REBUILT BY EVERY BUILD (2)
+      Because of gone.h; never expires by itself
+        main.o (missing) depends on gone.h (missing), which never appears
+        fw.elf (missing) depends on main.o, which keeps being rebuilt
+    """)
+}
+
 test "--roots names the accepted targets too" with scenarios {
   rules = "FORCE: ;\nbuild_id.h: FORCE\nboot.o: boot.s\n"
   expect_report("--roots --accept FORCE", rules, ["build_id.h"], exit_code: 1, report: """

@@ -245,6 +245,30 @@ test "a file that make found but didn't rename is found again, unless it's remad
     """)
 }
 
+test "a found file that's forced counts as missing, and one that's left alone doesn't"
+    with scenarios {
+  entries = [
+    Entry { ..rule("old/uart.o:"), seen: :found, is_put_off: false },
+    phony("FORCE:"),
+    rule("fw: version.o old/uart.o"),
+    Entry { ..rule("version.o: FORCE"), seen: :found },
+  ]
+  text = database([".DEFAULT_GOAL := fw"], entries, vpath)
+  expect_report(by_make, text, ["old/version.o", "old/uart.o"], exit_code: 1, report: """
+    Surveyed 3 files (3 outputs) at 2100-01-01T00:00:00Z.
+    For make's goals: fw
+
+    ROOTS OF THE TROUBLE (1)
+      Phony targets that real outputs depend on. If that isn't meant, make each order-only.
+        FORCE (phony); never expires by itself
+
+    REBUILT BY EVERY BUILD (2)
+      Because of FORCE; never expires by itself
+        version.o (missing) depends on FORCE (phony), which never appears
+        fw (missing) depends on version.o, which keeps being rebuilt
+    """)
+}
+
 test "both targets of one recipe are surveyed where make found them" with scenarios {
   // A pattern names only its other target, and leaves an empty entry under the first's old name.
   (with_c, with_h, left): (Str, Str, List<Entry>) = each(
