@@ -1,4 +1,6 @@
 // Picks out of make's database the files that its goals need, or says why they can't all be known.
+part lookup
+
 import ./database { Database, Entry }
 import ./depfile
 import ./needs { Need, Needs }
@@ -35,7 +37,7 @@ pub fn needed(printed: Database) -> Needs {
   index.check_spaces(goals.map(goal => goal[..]))
 
   var walk = Walk { numbers: List.filled(printed.entries.size, none) }
-  for goal in goals { walk.start(index, index.find_goal(goal)) }
+  for goal in goals { walk.start(index, index.find(goal, :goal)) }
 
   makefiles = listed_makefiles(index, printed.value("MAKEFILE_LIST"))
   for makefile in makefiles { walk.start(index, makefile) }
@@ -72,7 +74,7 @@ fn listed_makefiles(index: Index, list: Str) -> List<Size> {
 
   var found = List<Size>()
   for name in list.words() {
-    position = index.positions.get(name) else index.positions.get("{name}:") else continue
+    position = index.positions.get(name) else index.double_colon_rule(name) else continue
     if index.entries[position].recipe is :command { found.push(index.find(name)) }
   }
 
@@ -112,95 +114,6 @@ fn is_archive_member(name: Str) -> Bool {
   name.ends_with(")") and name.find('(') is some(open) and 0 < open < name.size - 2
 }
 
-// The database's entries, by name.
-type Index {
-  entries: [Entry],
-  search_paths: SearchPaths,
-  positions: Map<Str, Size> = Map(),
-  repeated: Set<Str> = Set(),
-  spaced: Map<Str, List<Size>> = Map(),  // those with a space in their names, by their first words
-  makers: Map<Str, Size> = Map(),        // for a name, another target whose recipe makes it
-  low_resolution: Set<Str> = Set(),
-  keeps_going: Bool,
-}
-
-fn Index.new(printed: Database) -> Index {
-  keeps_going = printed.printed_value("MAKEFLAGS").cut(' ').0.has('k')
-  var index = Index { entries: printed.entries, search_paths: printed.search_paths, keeps_going }
-  for position, entry in printed.entries {
-    edit kept = index.positions.get_or_insert(entry.name, position)
-    if kept != position and is_looked_at(entry) {
-      if is_looked_at(printed.entries[kept]) { index.repeated.add(entry.name) }
-      kept = position
-    }
-
-    if entry.name.cut(' ') is (first, some(_)) {
-      index.spaced.get_or_insert(first, []).push(position)
-    }
-
-    for name in entry.also_makes { index.makers[name] = position }
-    if entry.name == ".LOW_RESOLUTION_TIME" {
-      index.low_resolution = Set.of(entry.inputs.split(' ').list())
-    }
-  }
-
-  index
-}
-
-fn Index.has(self, name: Str) -> Bool { @positions.has(name) or @positions.has("{name}:") }
-
-fn Index.find(self, name: Str) -> Size {
-  if @positions.get(name) is some(position) { return position }
-  if @has(name) { fail Problem.double_colon(name) }
-  fail Problem.unreached(name)
-}
-
-// A file that make finds through VPATH has two names. Its entry only has one of them, but a goal,
-// or another target of its recipe, may call it by either.
-fn Index.find_by_either_name(self, name: Str) -> Size {
-  if @has(name) { @find(name) } else { @find_by_other_name(name) else @find(name) }
-}
-
-fn Index.find_by_other_name(self, name: Str) -> Size? {
-  others = @search_paths.places(name) + @search_paths.names_for(name)
-  @find(try others.first_where(other => @has(other)))
-}
-
-// A pattern that also makes a file that's been renamed leaves an empty entry under the old name.
-fn Index.find_goal(self, name: Str) -> Size {
-  position = @find_by_either_name(name)
-  is_leftover = @makers.has(name) and not is_looked_at(@entries[position])
-  if is_leftover { @find_by_other_name(name) else position } else { position }
-}
-
-// A name with a space looks like several, each of which may be a file too. But it can only be meant
-// here if make looked at it, or might have stopped first.
-fn Index.check_spaces(self, words: [Str]) {
-  if @spaced.is_empty() { return }
-
-  for at, word in words {
-    for position in @spaced.get(word) else continue {
-      entry = @entries[position]
-      parts = entry.name.split(' ').list()
-      is_possible =
-        is_looked_at(entry) or not @keeps_going or not parts.all(each => @positions.has(each))
-      if is_possible and words[at..].first_items(parts.size) == parts {
-        fail Problem.spaced(entry.name)
-      }
-    }
-  }
-}
-
-// The positions of the ordinary inputs that are printed for an entry, and of the order-only ones.
-fn Index.inputs(self, entry: Entry) -> (List<Size>, List<Size>) {
-  if entry.inputs == "" { return ([], []) }
-
-  words = entry.inputs.split(' ').list()
-  @check_spaces(words)
-  bar = words.find("|") else return (words.map(word => @find(word)), [])
-  (words[..bar].map(word => @find(word)), words[bar + 1..].map(word => @find(word)))
-}
-
 // A needed file, whose inputs are still positions in the database.
 fn Index.need(self, position: Size) -> Need {
   entry = @entries[position]
@@ -229,7 +142,7 @@ fn Index.need(self, position: Size) -> Need {
   }
 
   if entry.is_updated and (maker is not none or not entry.also_makes.is_empty()) {
-    others = entry.also_makes.map(name => @find_by_either_name(name)) + [maker else position]
+    others = entry.also_makes.map(name => @find(name, :also_made)) + [maker else position]
     @share_inputs(position, others, edit need)
   }
 

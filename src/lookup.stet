@@ -1,0 +1,103 @@
+// Finds the entries that the names in make's database stand for.
+part of goals
+
+// The database's entries, by name.
+type Index {
+  entries: [Entry],
+  search_paths: SearchPaths,
+  positions: Map<Str, Size> = Map(),
+  repeated: Set<Str> = Set(),
+  spaced: Map<Str, List<Size>> = Map(),  // those with a space in their names, by their first words
+  makers: Map<Str, Size> = Map(),        // for a name, another target whose recipe makes it
+  low_resolution: Set<Str> = Set(),
+  keeps_going: Bool,
+}
+
+fn Index.new(printed: Database) -> Index {
+  keeps_going = printed.printed_value("MAKEFLAGS").cut(' ').0.has('k')
+  var index = Index { entries: printed.entries, search_paths: printed.search_paths, keeps_going }
+  for position, entry in printed.entries {
+    edit kept = index.positions.get_or_insert(entry.name, position)
+    if kept != position and is_looked_at(entry) {
+      if is_looked_at(printed.entries[kept]) { index.repeated.add(entry.name) }
+      kept = position
+    }
+
+    if entry.name.cut(' ') is (first, some(_)) {
+      index.spaced.get_or_insert(first, []).push(position)
+    }
+
+    for name in entry.also_makes { index.makers[name] = position }
+    if entry.name == ".LOW_RESOLUTION_TIME" {
+      index.low_resolution = Set.of(entry.inputs.split(' ').list())
+    }
+  }
+
+  index
+}
+
+// Make prints a :: rule as `name:: inputs`, which reads as an entry for `name:`. A file's own name
+// may end with a colon too, so entries are kept as they're printed.
+fn Index.double_colon_rule(self, name: Str) -> Size? { @positions.get("{name}:") }
+
+fn Index.has(self, name: Str) -> Bool {
+  @positions.has(name) or @double_colon_rule(name) is not none
+}
+
+// Where a name is written. A file that make finds through VPATH has two names, and its entry only
+// has one of them.
+type Mention =
+  | exact      // An input or a makefile has the same name as its entry.
+  | also_made  // Another target of a recipe may have either.
+  | goal       // So may a goal, and an entry under its name may only be a leftover.
+
+// The position of a name's entry. It fails if there's none, or if that's a :: rule.
+fn Index.find(self, name: Str, mention: Mention = :exact) -> Size {
+  tries_other_name = match mention {
+    :exact => false
+    :also_made => not @has(name)
+    :goal => not @has(name) or @is_leftover(name)
+  }
+
+  if tries_other_name {
+    others = @search_paths.places(name) + @search_paths.names_for(name)
+    if others.first_where(other => @has(other)) is some(other) { return @find(other) }
+  }
+
+  if @positions.get(name) is some(position) { return position }
+  if @double_colon_rule(name) is not none { fail Problem.double_colon(name) }
+  fail Problem.unreached(name)
+}
+
+// A pattern that also makes a file that's been renamed leaves an empty entry under the old name.
+fn Index.is_leftover(self, name: Str) -> Bool {
+  @makers.has(name) and @positions.get(name) is some(own) and not is_looked_at(@entries[own])
+}
+
+// A name with a space looks like several, each of which may be a file too. But it can only be meant
+// here if make looked at it, or might have stopped first.
+fn Index.check_spaces(self, words: [Str]) {
+  if @spaced.is_empty() { return }
+
+  for at, word in words {
+    for position in @spaced.get(word) else continue {
+      entry = @entries[position]
+      parts = entry.name.split(' ').list()
+      is_possible =
+        is_looked_at(entry) or not @keeps_going or not parts.all(each => @positions.has(each))
+      if is_possible and words[at..].first_items(parts.size) == parts {
+        fail Problem.spaced(entry.name)
+      }
+    }
+  }
+}
+
+// The positions of the ordinary inputs that are printed for an entry, and of the order-only ones.
+fn Index.inputs(self, entry: Entry) -> (List<Size>, List<Size>) {
+  if entry.inputs == "" { return ([], []) }
+
+  words = entry.inputs.split(' ').list()
+  @check_spaces(words)
+  bar = words.find("|") else return (words.map(word => @find(word)), [])
+  (words[..bar].map(word => @find(word)), words[bar + 1..].map(word => @find(word)))
+}
