@@ -117,22 +117,15 @@ fn is_archive_member(name: Str) -> Bool {
 // A needed file, whose inputs are still positions in the database.
 fn Index.need(self, position: Size) -> Need {
   entry = @entries[position]
-  if entry.name.has(' ') { fail Problem.spaced(entry.name) }
-  if is_archive_member(entry.name) { fail Problem.archive_member(entry.name) }
-  if @low_resolution.has(entry.name) { fail Problem.low_resolution(entry.name) }
-  if @repeated.has(entry.name) { fail Problem.repeated(entry.name) }
-  if not @is_reached(entry) { fail Problem.unreached(entry.name) }
+  @check_usable(entry)
   if @is_made_from_nothing(entry) {
     return Need { name: entry.name, is_target: false, was_found: entry.seen is :found }
   }
 
-  // Once it has run a pattern's recipe, make takes the other targets as done, and gives them no
-  // rule.
-  maker = if entry.recipe is :unstated { @makers.get(entry.name) } else { none }
-  (inputs, order_only) = @inputs(entry)
-  var need = Need {
+  (inputs, order_only) = @shared_inputs(position)
+  Need {
     name: entry.name,
-    recipe: @entries[maker else position].recipe,
+    recipe: @entries[@maker(entry) else position].recipe,
     inputs,
     order_only,
     is_target: entry.is_target,
@@ -140,13 +133,23 @@ fn Index.need(self, position: Size) -> Need {
     is_intermediate: entry.is_intermediate,
     was_found: entry.seen is :found,
   }
+}
 
-  if entry.is_updated and (maker is not none or not entry.also_makes.is_empty()) {
-    others = entry.also_makes.map(name => @find(name, :also_made)) + [maker else position]
-    @share_inputs(position, others, edit need)
-  }
+// Refuses a needed file that the survey can't be sure of.
+fn Index.check_usable(self, entry: Entry) {
+  if entry.name.has(' ') { fail Problem.spaced(entry.name) }
+  if is_archive_member(entry.name) { fail Problem.archive_member(entry.name) }
+  if @low_resolution.has(entry.name) { fail Problem.low_resolution(entry.name) }
+  if @repeated.has(entry.name) { fail Problem.repeated(entry.name) }
+  if not @is_reached(entry) { fail Problem.unreached(entry.name) }
+}
 
-  need
+// Make was at work on a phony target if it stopped in one of its inputs.
+fn Index.is_reached(self, entry: Entry) -> Bool {
+  is_looked_at(entry)
+    or (entry.is_phony
+      and entry.inputs.split(' ')
+        .any(name => @positions.get(name) is some(input) and not @entries[input].is_updated))
 }
 
 // Make's own rules offer to make a source from its user, as logo.bin from logo.bin.o, and make then
@@ -166,27 +169,31 @@ fn Index.is_made_from_nothing(self, entry: Entry) -> Bool {
   inputs == ""
 }
 
-// Make sets a target against the inputs of all the others that its recipe makes.
-fn Index.share_inputs(self, position: Size, others: [Size], edit need: Need) {
-  var inputs = Set.of(need.inputs), order_only = Set.of(need.order_only)
-  for other in others {
-    if @entries[other].inputs == @entries[position].inputs { continue }
+// The other target whose recipe makes this one, if it has none of its own. Once it has run a
+// pattern's recipe, make takes the other targets as done, and gives them no rule.
+fn Index.maker(self, entry: Entry) -> Size? {
+  if entry.recipe is :unstated { @makers.get(entry.name) } else { none }
+}
+
+// A target's ordinary and order-only inputs. Make sets it against those of all the others that its
+// recipe makes too.
+fn Index.shared_inputs(self, position: Size) -> (List<Size>, List<Size>) {
+  entry = @entries[position]
+  maker = @maker(entry)
+  is_shared = entry.is_updated and (maker is not none or not entry.also_makes.is_empty())
+  if not is_shared { return @inputs(entry) }
+
+  (own, own_order_only) = @inputs(entry)
+  var inputs = Set.of(own), order_only = Set.of(own_order_only)
+  for other in entry.also_makes.map(name => @find(name, :also_made)) + [maker else position] {
+    if @entries[other].inputs == entry.inputs { continue }
 
     (more, more_order_only) = @inputs(@entries[other])
     inputs.extend(more.filter(input => input != position))
     order_only.extend(more_order_only.filter(input => input != position))
   }
 
-  need.inputs = inputs.keys()
-  need.order_only = order_only.keys()
-}
-
-// Make was at work on a phony target if it stopped in one of its inputs.
-fn Index.is_reached(self, entry: Entry) -> Bool {
-  is_looked_at(entry)
-    or (entry.is_phony
-      and entry.inputs.split(' ')
-        .any(name => @positions.get(name) is some(input) and not @entries[input].is_updated))
+  (inputs.keys(), order_only.keys())
 }
 
 // The files that are needed so far, in the order that make reaches them.
