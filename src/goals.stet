@@ -119,7 +119,7 @@ fn Index.need(self, position: Size) -> Need {
   entry = @entries[position]
   @check_usable(entry)
   if @is_made_from_nothing(entry) {
-    return Need { name: entry.name, is_target: false, was_found: entry.seen is :found }
+    return Need { name: entry.name, ruling: :baseless, was_found: entry.seen is :found }
   }
 
   (inputs, order_only) = @shared_inputs(position)
@@ -128,7 +128,7 @@ fn Index.need(self, position: Size) -> Need {
     recipe: @entries[@maker(entry) else position].recipe,
     inputs,
     order_only,
-    is_target: entry.is_target,
+    ruling: if entry.is_target { :target } else { :no_rule },
     is_phony: entry.is_phony,
     is_intermediate: entry.is_intermediate,
     was_found: entry.seen is :found,

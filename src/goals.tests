@@ -150,7 +150,7 @@ test "a built-in recipe only counts if it has something to make its file from" {
     ([rule("a:")], false),
   )
   goal = needed(database.parse(for_goal("a", entries))).files[0]
-  expect (goal == Need { name: "a", is_goal: true, is_target: false }) == is_source
+  expect (goal == Need { name: "a", is_goal: true, ruling: :baseless }) == is_source
   expect (goal.recipe is :command) == not is_source
 }
 

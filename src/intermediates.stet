@@ -1,12 +1,12 @@
 // Leaves out the intermediate files that make has deleted, and doesn't miss.
-import ./needs { Need }
+import ./needs { Need, is_disguised_source }
 
 // Says of each file whether it's passed over. `exists` says which are on the disk.
 pub fn passed_over(files: [Need], exists: [Bool]) -> List<Bool> {
   require exists.size == files.size
   claim result.size == files.size
 
-  // Only a missing intermediate file with a recipe is passed over, and never a goal.
+  // Only a missing intermediate file with a recipe is passed over, and never a goal or a source.
   claim every id in 0..files.size {
     if result[id] { is_dispensable(files[id], exists[id]) }
   }
@@ -71,7 +71,7 @@ fn keep(inputs: [Size], edit is_passed: List<Bool>, edit pending: List<Size>) {
 fn may_be_passed_over(file: Need, exists: Bool) -> Bool {
   file.is_intermediate
     and file.recipe is not :unstated
-    and not (exists or file.is_goal or file.is_phony)
+    and not (exists or file.is_goal or file.is_phony or file.is_source(exists))
 }
 
 spec fn is_dispensable(file: Need, exists: Bool) -> Bool {
@@ -80,6 +80,7 @@ spec fn is_dispensable(file: Need, exists: Bool) -> Bool {
     and file.recipe is :idle | :command
     and not file.is_goal
     and not file.is_phony
+    and not is_disguised_source(file)
 }
 
 // This file neither exists nor is passed over. A phony target never exists.

@@ -8,17 +8,35 @@ import ./project { Project, Role }
 import ./times { Time }
 import ./vpath { SearchPaths }
 
+// What make's rules have to say about a file.
+pub type Ruling =
+  | target    // Some rule has it as a target, with or without a recipe.
+  | no_rule   // None does, so any recipe that it has is .DEFAULT's.
+  | baseless  // Only one of make's own rules does, and that has nothing to make it from.
+
 // Its numbers are positions among the needed files.
 pub data Need {
   name: Text,
+  ruling: Ruling = :target,
   recipe: Recipe = :unstated,
   inputs: List<Size> = [],
   order_only: List<Size> = [],
-  is_goal: Bool = false,   // Make takes each makefile as a goal too.
-  is_target: Bool = true,  // Some rule has it as a target.
+  is_goal: Bool = false,  // Make takes each makefile as a goal too.
   is_phony: Bool = false,
   is_intermediate: Bool = false,
   was_found: Bool = false,  // Make found the file, perhaps through VPATH.
+  is_ahead: Bool = false,   // Where it was found, it's dated in the future.
+}
+
+// Whether this is really a source, whatever rule make has given it.
+pub fn Need.is_source(self, exists: Bool) -> Bool {
+  not @is_phony and match @ruling {
+    // Without a recipe, a target that exists never changes.
+    :target => @recipe is :unstated and exists
+    // Make gives .DEFAULT's recipe to every source. Nobody must be told to remove one for its date.
+    :no_rule => @recipe is :unstated or @is_ahead
+    :baseless => true
+  }
 }
 
 pub data Needs { goals: List<Text>, files: List<Need>, search_paths: SearchPaths }
@@ -50,11 +68,8 @@ pub fn Needs.examine(self, folder: Path) -> Examined {
 }
 
 pub fn Examined.project(take self, now: Time) -> Project {
-  // Make gives .DEFAULT's recipe to every source. Nobody must be told to remove one for its date.
   for id, sighting in @sightings {
-    if not @files[id].is_target and sighting.status?.modified is some(date) and date > now {
-      @files[id].recipe = :unstated
-    }
+    @files[id].is_ahead = sighting.status?.modified is some(date) and date > now
   }
 
   // A file that's remade counts as missing, and so may write a target that seemed never to appear.
@@ -131,23 +146,32 @@ fn entry_of(need: Need, exists: Bool) -> Entry {
     }
   }
 
-  // No dependency is lost or invented, and only those of such a file become order-only.
+  // A source in disguise is a source, whatever its recipe. Any other file with a command is an
+  // output.
+  claim if is_disguised_source(need) { result.role is :source }
+  claim if need.recipe is :command and not need.is_phony and not is_disguised_source(need) {
+    result.role is :output
+  }
+
+  // No dependency is lost or invented, and only those of a source that exists become order-only.
   claim result.inputs + result.order_only == need.inputs + need.order_only
-  claim if need.recipe is not :unstated or need.is_phony or not exists {
+  claim if (need.recipe is not :unstated and not is_disguised_source(need))
+      or need.is_phony
+      or not exists {
     result.inputs == need.inputs
   }
 
-  claim if need.recipe is :command and not need.is_phony { result.role is :output }
-
   Need { name, inputs, order_only, .. } = need
-  if need.recipe is :unstated and not need.is_phony and exists {
-    return Entry { name, role: :source, order_only: inputs + order_only }
+  if need.is_source(exists) {
+    if exists {
+      return Entry { name, role: :source, order_only: inputs + order_only }
+    }
+
+    return Entry { name, role: :source, recipe: :idle, inputs, order_only }
   }
 
   role: Role = if need.is_phony {
     :phony
-  } else if need.recipe is :unstated and not need.is_target {
-    :source
   } else if need.recipe is not :command and inputs.is_empty() and order_only.is_empty() {
     :placeholder
   } else {
@@ -155,4 +179,9 @@ fn entry_of(need: Need, exists: Bool) -> Entry {
   }
 
   Entry { name, role, recipe: need.recipe.plus(:idle), inputs, order_only }
+}
+
+// A file that only has a baseless rule, or is dated ahead and has no rule but .DEFAULT.
+pub spec fn is_disguised_source(need: Need) -> Bool {
+  not need.is_phony and (need.ruling is :baseless or (need.ruling is :no_rule and need.is_ahead))
 }
