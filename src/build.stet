@@ -19,6 +19,11 @@ pub data Step { action: Action, stamp: Stamp }
 
 pub fn Step.is_rebuilt(self) -> Bool { @action is :created | :rebuilt_for(_) }
 
+// Whether this is a missing output whose recipe does nothing, and that no input may write.
+pub fn never_appears(file: File, step: Step) -> Bool {
+  file.role is :output and step.stamp is :absent
+}
+
 // Whether an input with this stamp makes an output out of date. The build runs just after `now`.
 pub fn Stamp.outdates(self, output_time: Time, now: Time) -> Bool {
   match self {

@@ -39,10 +39,7 @@ pub fn Forecast.future_root(self, id: Id) -> Root? {
   Root { file: origin, fault, expiry: :at(date) }
 }
 
-// Whether this is a missing output whose recipe does nothing, and that no input may write.
-pub fn Forecast.never_appears(self, id: Id) -> Bool {
-  @files[id].role is :output and @first[id].stamp is :absent
-}
+pub fn Forecast.never_appears(self, id: Id) -> Bool { build.never_appears(@files[id], @first[id]) }
 
 // The root to blame if this file isn't there, and no build will put it there.
 pub fn Forecast.absent_root(self, id: Id) -> Root? {

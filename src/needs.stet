@@ -74,35 +74,43 @@ pub fn Examined.project(take self, now: Time) -> Project {
 
   // A file that's remade counts as missing, and so may write a target that seemed never to appear.
   // That target's users are judged again.
-  in_doubt = @move_remade(@displaced, now, may_put_off: true)
-  _ = @move_remade(in_doubt, now, may_put_off: false)
+  first = @remade(@displaced, now)
+  @move_home(first.surely)
+  second = @remade(first.in_doubt, now)
+  @move_home(second.surely + second.in_doubt)
   to_project(@files, take @sightings)
 }
 
-// Make remakes a file in the build's own folder, wherever it found the old one. Returns the files
-// that are put off, since they're remade for an output that never appears.
-fn Examined.move_remade(
-  edit self,
-  displaced: [Displaced],
-  now: Time,
-  may_put_off: Bool,
-) -> List<Displaced> {
-  if displaced.is_empty() { return [] }
+// The displaced files that the next build remakes.
+data Remade {
+  surely: List<Displaced> = [],
+  in_doubt: List<Displaced> = [],  // These are remade for an output that seems never to appear.
+}
+
+fn Examined.remade(self, displaced: [Displaced], now: Time) -> Remade {
+  if displaced.is_empty() { return Remade {} }
 
   as_found = to_project(@files, @sightings)
   steps = build.predict(as_found.files, as_found.files.map(file => file.modified()), now)
-  var put_off = List<Displaced>()
+  var remade = Remade {}
   for each in displaced {
     :rebuilt_for(input) = steps[as_found.ids[@files[each.id].name]].action else continue
-    if may_put_off and as_found.files[input].role is :output and steps[input].stamp is :absent {
-      put_off.push(each)
+    if build.never_appears(as_found.files[input], steps[input]) {
+      remade.in_doubt.push(each)
     } else {
-      @files[each.id].name = each.name
-      @sightings[each.id] = each.sighting
+      remade.surely.push(each)
     }
   }
 
-  put_off
+  remade
+}
+
+// Make remakes a file in the build's own folder, wherever it found the old one.
+fn Examined.move_home(edit self, remade: [Displaced]) {
+  for each in remade {
+    @files[each.id].name = each.name
+    @sightings[each.id] = each.sighting
+  }
 }
 
 // `sightings` has an item for each of the files.
