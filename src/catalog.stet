@@ -1,5 +1,5 @@
 // Gathers the rules of all the lists, and joins them with what's on the disk to make a project.
-part loose_links
+part loose_links, ordering
 
 import graph { Graph }
 import ./depfile { Depfile, Recipe }
@@ -72,57 +72,35 @@ pub fn Catalog.project(take self, take sightings: List<Sighting>) -> Project {
   var chosen = @chosen_names(sightings), entries = @joined(chosen)
   follow_links(edit entries, edit chosen, sightings, links)
 
-  // A link's target only becomes a file of the project if a list names it, or it's now an input.
-  order = needs(entries, chosen).postorder(chosen[..listed])  // allow(slow-guard): It runs once.
-  var ranks = List.filled(@entries.size, Id(0))
-  for rank, position in order { ranks[position] = rank }
-  ids: List<Id> = chosen.map(position => ranks[position])
-
+  numbering = Numbering(entries, chosen, listed)
+  ids = numbering.ids
   var made = Project { files: [], own_folders: own_folders(entries, sightings, chosen, ids) }
   for position, entry in @entries[..listed] { made.ids[entry.name] = ids[position] }
-  for position in order {
-    entry = entries[position]
-    sighting = sightings[position]
-    id = ids[position]
-    (inputs, closing) = connect(id, entry.inputs, ids)
-    (order_only, closing_order_only) = connect(id, entry.order_only, ids)
-    for input in closing { made.circular.push(Circular { file: id, input }) }
-    for input in closing_order_only {
-      made.circular.push(Circular { file: id, input, is_order_only: true })
-    }
-
-    leads_to = if sighting.is_link() { some(sighting.place) } else { none }
-    var file = File {
-      name: entry.name,
-      role: entry.role,
-      status: sighting.status,
-      recipe: entry.recipe,
-      inputs,
-      order_only,
-      closes_circle: closing.any(input => input != id),
-      leads_to,
-      is_listed: entry.is_listed,
-    }
-
-    target = (file.inputs + file.order_only).first_where(
-      input => sightings[order[input]].place == file.leads_to
-    )
-    if file.role is :output and target is some(input) and made.files[input].role is not :phony {
-      file.role = :link(input)
-      file.inputs.push_unique(input)  // Even an order-only target's time shows through the link.
-      file.status = made.files[input].status  // They're one file, even if it changed between looks.
-    }
-
-    made.files.push(file)
+  for position in numbering.positions {
+    add_file(edit made, entries[position], sightings[position], ids)
   }
 
+  places = numbering.positions.map(position => sightings[position].place[..])
+  recognize_links(edit made.files, places)
   made
 }
 
-fn needs(entries: [Entry], chosen: [Int]) -> Graph {
-  Graph.of(entries, (edges, entry) => {
-    for input in entry.inputs + entry.order_only { edges.add(chosen[input]) }
-  })
+// Gives its role to each output that's a symbolic link to one of its inputs. `places` says where
+// each file's name leads.
+fn recognize_links(edit files: [File], places: [Str]) {
+  for id in 0..files.size {
+    if files[id].role is not :output or files[id].leads_to is none { continue }
+
+    inputs = files[id].inputs + files[id].order_only
+    target = inputs.first_where(input => places[input] == places[id]) else continue
+    if files[target].role is :phony { continue }
+
+    // Even an order-only target's time shows through the link. And they have one status, even if
+    // the file changed between looks.
+    files[id].role = :link(target)
+    files[id].inputs.push_unique(target)
+    files[id].status = files[target].status
+  }
 }
 
 // Moves the rules of each name to the one that's chosen for its file. It leaves out an input
@@ -167,21 +145,6 @@ fn own_folders(
   }
 
   found.values()
-}
-
-// Turns a file's inputs from positions in the catalog into ids. It leaves out repeats, and returns
-// those that would close a circle apart from the rest.
-fn connect(file: Id, inputs: [Size], ids: [Id]) -> (List<Id>, List<Id>) {
-  var kept = List<Id>(), closing = List<Id>(), seen = Set<Id>()
-  for input in inputs {
-    id = ids[input]
-    if seen.has(id) { continue }
-
-    seen.add(id)
-    if id < file { kept.push(id) } else { closing.push(id) }
-  }
-
-  (kept, closing)
 }
 
 // For each name, returns the position of the name that stands for its file. Through links and `..`

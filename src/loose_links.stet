@@ -27,7 +27,7 @@ fn follow_links(edit entries: [Entry], edit chosen: [Int], sightings: [Sighting]
   if loose.is_empty() { return }
 
   // Make doesn't know of these dependencies, so a target that can't be remade holds nothing up.
-  is_blocked = needs(entries, chosen).ancestors(
+  is_blocked = dependency_graph(entries, chosen).ancestors(
     List.filled_by(entries.size, at => entries[at].role is :source and sightings[at].status is none)
   )
   for each in links {
@@ -40,7 +40,7 @@ fn follow_links(edit entries: [Entry], edit chosen: [Int], sightings: [Sighting]
   for each in stuck { entries[each.link].inputs.push(each.target) }
 
   // A target may be made from its own link, which is no circle in the lists.
-  circles = needs(entries, chosen).strongly_connected_components().labels
+  circles = dependency_graph(entries, chosen).strongly_connected_components().labels
   for each in stuck {
     if circles[each.link] == circles[chosen[each.target]] { chosen[each.target] = each.target }
   }
