@@ -1,4 +1,5 @@
-// Gathers the rules of all the lists, and joins them with what's on the disk to make a project.
+// Gathers a build's rules, from lists or from make's database, and joins them with what's on the
+// disk to make a project.
 part loose_links, ordering
 
 import graph { Graph }
@@ -7,7 +8,7 @@ import ./disk { Sighting }
 import ./project { Circular, File, Id, OwnFolder, Project, Role }
 import ./times
 
-// All that the lists say about one name. Its numbers are positions in the catalog.
+// All that the rules say about one name. Its numbers are positions in the catalog.
 pub data Entry {
   name: Text,
   role: Role = :source,
@@ -121,7 +122,7 @@ fn Catalog.joined(self, chosen: [Int]) -> List<Entry> {
   joined
 }
 
-// Finds each folder that an output in it depends on, with the first such output in the lists.
+// Finds each folder that an output in it depends on, with the first such output in the catalog.
 fn own_folders(
   entries: [Entry],
   sightings: [Sighting],

@@ -4,7 +4,7 @@ part of catalog
 // An output that's a symbolic link, and the name that was added for its target.
 data Link { link: Size, target: Size }
 
-// Adds a name for the target of each output that's a link, whether or not the lists have one.
+// Adds a name for the target of each output that's a link, whether or not the rules have one.
 fn Catalog.add_link_targets(edit self, edit sightings: List<Sighting>) -> List<Link> {
   var links = List<Link>()
   for link in 0..@entries.size {
@@ -18,7 +18,7 @@ fn Catalog.add_link_targets(edit self, edit sightings: List<Sighting>) -> List<L
   links
 }
 
-// Adds the dependencies that the lists leave out if a link's target isn't among its inputs. Where
+// Adds the dependencies that the rules leave out if a link's target isn't among its inputs. Where
 // a target is chosen to stand for itself, it's taken as it is on the disk, like a source.
 fn follow_links(edit entries: [Entry], edit chosen: [Int], sightings: [Sighting], links: [Link]) {
   loose = links.filter(
@@ -39,7 +39,7 @@ fn follow_links(edit entries: [Entry], edit chosen: [Int], sightings: [Sighting]
   depend_past_links(edit entries, chosen, sightings, links, ordinary)
   for each in stuck { entries[each.link].inputs.push(each.target) }
 
-  // A target may be made from its own link, which is no circle in the lists.
+  // A target may be made from its own link, which is no circle in the rules.
   circles = dependency_graph(entries, chosen).strongly_connected_components().labels
   for each in stuck {
     if circles[each.link] == circles[chosen[each.target]] { chosen[each.target] = each.target }

@@ -1,4 +1,4 @@
-// The files of a build: what the lists say of each, and what was found on the disk.
+// The files of a build: what its rules say of each, and what was found on the disk.
 import ./depfile { Recipe }
 import ./times { Time }
 
@@ -6,7 +6,7 @@ import ./times { Time }
 pub type Id = Size
 
 pub type Role =
-  | source       // No rule mentions it as a target.
+  | source       // Nothing is trusted to make it. In a list, no rule has it as a target.
   | placeholder  // Its only rule does nothing, as `gcc -MP` writes, so it may be missing.
   | phony        // It's a name for some work, and never a file.
   | output       // Its recipe writes it, unless that's idle (build.stet).
@@ -28,7 +28,7 @@ pub data File {
   order_only: List<Id> = [],    // These have to be made first, but their times don't count.
   closes_circle: Bool = false,  // Another file is missing from `inputs`, since it's made from this.
   leads_to: Text? = none,       // where the name ends up, if it's a symbolic link
-  is_listed: Bool = true,       // A link's target may be a file that no list names.
+  is_listed: Bool = true,       // A link's target may be a file that no rule names.
 }
 
 pub fn File.is_output(self) -> Bool { @role is :output | :link(_) }
