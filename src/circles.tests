@@ -86,7 +86,7 @@ test "a future output is to be removed just if its rules make it from another fi
   dependencies: List<Dependency>,
 ) {
   made = project_of(dependencies)
-  summary = Report { files: made.files, now }.summary(Survey(made, now), names_all: true)
+  summary = Report(made, now).summary(Survey(made, now), names_all: true)
   var advice = Map<Text, Text>(), heading = ""
   for line in summary.lines() {
     if not line.starts_with("    ") {

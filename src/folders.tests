@@ -66,7 +66,7 @@ fn named_folders(list: Str) -> List<(Text, Text)> {
   var rules = Catalog()
   rules.add(depfile.parse(list))
   made = rules.project(disk.examine(".", rules.names()))
-  summary = Report { files: made.files, now }.summary(Survey(made, now), names_all: true)
+  summary = Report(made, now).summary(Survey(made, now), names_all: true)
 
   var named = List<(Text, Text)>()
   for line in summary.lines() {

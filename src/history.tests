@@ -128,7 +128,8 @@ test "a future output that has hidden an edit is never simply said to expire" (
     is_ahead = history.model.dates[history.skewed] is some(date) and date > now
     if not is_ahead or history.stale_for_good().is_empty() { return }
 
-    summary = Report { files: history.disk(), now }.summary(history.survey(), names_all: true)
+    made = Project { files: history.disk() }
+    summary = Report(made, now).summary(history.survey(), names_all: true)
     line = summary.lines().first_where(each => each.starts_with("    f{history.skewed} ")) else ""
     expect line.ends_with(
       if history.is_trace_lost and line.contains("; expires") {

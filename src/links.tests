@@ -73,7 +73,7 @@ fn lines_about(list: Str) -> List<Text> {
   rules.add(depfile.parse(list))
   made = rules.project(disk.examine(".", rules.names()))
   found = Survey(made, now)
-  wording = Report { files: made.files, now }
+  wording = Report(made, now)
   printed = wording.summary(found, names_all: true) + wording.chains(found)
   printed.lines()[1..].map(line => "{line}").sorted()
 }

@@ -142,7 +142,7 @@ fn run(options: Options) -> u8 {
   Subject { project, scope, now } = subject(options)
   meant = Accepted(project.files, options.accept)
   found = Survey(project, now, meant)
-  wording = Report { files: project.files, now }
+  wording = Report(project, now)
   opening = Scope { ..scope, accepted: meant.names }
   io.with_stdout(print => {
     print(wording.summary(found, names_all: options.roots, scope: opening))

@@ -41,7 +41,6 @@ fn add_file(edit made: Project, entry: Entry, sighting: Sighting, ids: [Id]) {
     recipe: entry.recipe,
     inputs,
     order_only,
-    closes_circle: closing.any(input => input != id),
     leads_to: if sighting.is_link() { some(sighting.place) } else { none },
     is_listed: entry.is_listed,
   })

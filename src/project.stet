@@ -25,16 +25,12 @@ pub data File {
   status: Status?,  // none if the file is missing
   recipe: Recipe = :unstated,
   inputs: List<Id> = [],
-  order_only: List<Id> = [],    // These have to be made first, but their times don't count.
-  closes_circle: Bool = false,  // Another file is missing from `inputs`, since it's made from this.
-  leads_to: Text? = none,       // where the name ends up, if it's a symbolic link
-  is_listed: Bool = true,       // A link's target may be a file that no rule names.
+  order_only: List<Id> = [],  // These have to be made first, but their times don't count.
+  leads_to: Text? = none,     // where the name ends up, if it's a symbolic link
+  is_listed: Bool = true,     // A link's target may be a file that no rule names.
 }
 
 pub fn File.is_output(self) -> Bool { @role is :output | :link(_) }
-
-// Whether its rules give it an ordinary input, apart from itself.
-pub fn File.has_inputs(self) -> Bool { @closes_circle or not @inputs.is_empty() }
 
 pub fn File.modified(self) -> Time? { @status?.modified }
 
@@ -81,4 +77,15 @@ pub data Project {
   circular: List<Circular> = [],
   own_folders: List<OwnFolder> = [],  // one for each such folder
   ids: Map<Text, Id> = Map(),         // Several names may stand for one file.
+}
+
+// Says of each file whether its rules give it an ordinary input apart from itself, even one that
+// closes a circle.
+pub fn Project.which_have_inputs(self) -> List<Bool> {
+  var found = @files.map(file => not file.inputs.is_empty())
+  for edge in @circular {
+    if not edge.is_order_only and edge.input != edge.file { found[edge.file] = true }
+  }
+
+  found
 }

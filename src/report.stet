@@ -1,13 +1,17 @@
 // Words a survey for people: the roots first, and then the chains that lead from each.
 import printf
 import ./findings { Expiry, Fault, Reason, Root, ends_no_sooner }
-import ./project { File, Id }
+import ./project { File, Id, Project }
 import ./survey { Effect, Section, Survey }
 import ./times { Time }
 
 const few_roots = 5
 
-pub data Report { files: [File], now: Time }
+pub type Report { files: [File], has_inputs: List<Bool>, now: Time }
+
+pub fn Report.new(surveyed: Project, now: Time) -> Report {
+  Report { files: surveyed.files, has_inputs: surveyed.which_have_inputs(), now }
+}
 
 // How much of the build the survey was given, and what it was told is meant.
 pub data Scope {
@@ -17,21 +21,22 @@ pub data Scope {
   accepted: List<Text> = [],
 }
 
-table fault_heading(fault: Fault) -> Str {
-  :future_input   => "Inputs dated in the future. Touch each."
-  :future_output  => "Outputs dated in the future. Remove each: touching one would keep any edit hidden."
-  :once_ahead     => "Outputs whose future dates have passed, but hid an edit first. Remove each."
-  :vanished_input => "Missing inputs whose rules are empty. Restore each, or remove the list that names it."
-  :phony_input    => "Phony targets that real outputs depend on. If that isn't meant, make each order-only."
-  :lagging_link   => "Links that stay older than an input. Make each link's target depend on that input."
-  :missing_input  => "Missing inputs that no rule makes. Restore each, or remove the list that names it."
-  :tied_input     => "Inputs that may have changed just after an output was made. Rebuild those outputs."
-  :rounded_output => "Outputs rounded to whole seconds, which may be all that makes them look old."
-  :circular(_)    => "Circular dependencies. Break each: a circle may rebuild forever, which this report doesn't trace."
-  :own_folder(_)  => "Folders that outputs in them depend on. Make each order-only: it may cause endless rebuilds, which this report doesn't trace."
+// A future output with no inputs may be a folder of sources, or have been edited by hand. Touching
+// it is safe, since it has no input whose edit could stay hidden.
+table fault_heading(fault: Fault, has_inputs: Bool) -> Str {
+  :future_input   | _     => "Inputs dated in the future. Touch each."
+  :future_output  | true  => "Outputs dated in the future. Remove each: touching one would keep any edit hidden."
+  :future_output  | false => "Outputs dated in the future that have no inputs. Touch each."
+  :once_ahead     | _     => "Outputs whose future dates have passed, but hid an edit first. Remove each."
+  :vanished_input | _     => "Missing inputs whose rules are empty. Restore each, or remove the list that names it."
+  :phony_input    | _     => "Phony targets that real outputs depend on. If that isn't meant, make each order-only."
+  :lagging_link   | _     => "Links that stay older than an input. Make each link's target depend on that input."
+  :missing_input  | _     => "Missing inputs that no rule makes. Restore each, or remove the list that names it."
+  :tied_input     | _     => "Inputs that may have changed just after an output was made. Rebuild those outputs."
+  :rounded_output | _     => "Outputs rounded to whole seconds, which may be all that makes them look old."
+  :circular(_)    | _     => "Circular dependencies. Break each: a circle may rebuild forever, which this report doesn't trace."
+  :own_folder(_)  | _     => "Folders that outputs in them depend on. Make each order-only: it may cause endless rebuilds, which this report doesn't trace."
 }
-
-const no_inputs_heading = "Outputs dated in the future that have no inputs. Touch each."
 
 table effect_heading(effect: Effect) -> Str {
   :repeating       => "REBUILT BY EVERY BUILD"
@@ -74,18 +79,25 @@ pub fn Report.summary(self, found: Survey, names_all: Bool, scope: Scope = Scope
   if found.roots.is_empty() { return text + "No trouble found.\n" }
 
   text.add("\nROOTS OF THE TROUBLE ({found.roots.size})\n")
-  for heading, roots in found.roots.group_by(root => "{fault_heading(root.fault)}") {
-    text.add(@group(heading, roots.filter(root => not @must_be_kept(root)), names_all))
-    text.add(@group(no_inputs_heading, roots.filter(root => @must_be_kept(root)), names_all))
-  }
-
+  for heading, roots in @by_heading(found.roots) { text.add(@group(heading, roots, names_all)) }
   text
 }
 
-// An output with no inputs may be a folder of sources, or have been edited by hand. Touching it is
-// safe, since it has no input whose edit could stay hidden.
-fn Report.must_be_kept(self, root: Root) -> Bool {
-  root.fault is :future_output and not @files[root.file].has_inputs()
+// Groups the roots, in the order of the first of each kind.
+fn Report.by_heading(self, roots: [Root]) -> Map<Text, List<Root>> {
+  var groups = Map<Text, List<Root>>()
+  for root in roots {
+    // The two headings for future outputs stand together, whichever is needed first.
+    if root.fault is :future_output {
+      for has_inputs in [true, false] {
+        _ = groups.get_or_insert(fault_heading(root.fault, has_inputs), [])
+      }
+    }
+
+    groups.get_or_insert(fault_heading(root.fault, @has_inputs[root.file]), []).push(root)
+  }
+
+  groups
 }
 
 fn Report.group(self, heading: Str, roots: [Root], names_all: Bool) -> Text {

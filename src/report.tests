@@ -36,8 +36,9 @@ fn as_on_disk(file: File) -> Text {
 }
 
 fn read(files: [File], meant: Accepted = Accepted {}) -> Reading {
-  found = Survey(Project { files }, now, meant)
-  wording = Report { files, now }
+  made = Project { files }
+  found = Survey(made, now, meant)
+  wording = Report(made, now)
   printed = wording.summary(found, names_all: true) + wording.chains(found)
 
   var reading = Reading { files }, heading = "", root: Id? = none, expiry = ""
