@@ -51,6 +51,16 @@ table effect_heading(effect: Effect) -> Str {
 // A tree that was built by a fast clock has thousands of roots, so unless `names_all` is set, this
 // names the first few of each kind and sums up the rest.
 pub fn Report.summary(self, found: Survey, names_all: Bool, scope: Scope = Scope {}) -> Text {
+  var text = @opening(scope)
+  if found.roots.is_empty() { return text + "No trouble found.\n" }
+
+  text.add("\nROOTS OF THE TROUBLE ({found.roots.size})\n")
+  for heading, roots in @by_heading(found.roots) { text.add(@group(heading, roots, names_all)) }
+  text
+}
+
+// The lines that say what was surveyed.
+fn Report.opening(self, scope: Scope) -> Text {
   outputs = @files.count(file => file.is_output()).with_noun("output", "outputs")
   total =
     @files.count(file => file.is_listed and file.role is not :phony).with_noun("file", "files")
@@ -76,10 +86,6 @@ pub fn Report.summary(self, found: Survey, names_all: Bool, scope: Scope = Scope
 
   if not scope.accepted.is_empty() { text.add("Accepted as meant: {scope.accepted.join(" ")}\n") }
 
-  if found.roots.is_empty() { return text + "No trouble found.\n" }
-
-  text.add("\nROOTS OF THE TROUBLE ({found.roots.size})\n")
-  for heading, roots in @by_heading(found.roots) { text.add(@group(heading, roots, names_all)) }
   text
 }
 
