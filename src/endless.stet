@@ -9,7 +9,11 @@ pub data Repeats {
   already: List<Finding?> = [],
   later: List<Finding?> = [],  // These only start to repeat once their own dates have passed.
   is_due: List<Bool> = [],     // whether some build after the next will rebuild the file
+  left_out: Set<Id> = Set(),   // These repeat already too, but only for an accepted target.
 }
+
+// Whether every build remakes this file, even if that's meant.
+pub fn Repeats.has_begun(self, id: Id) -> Bool { @already[id] is not none or @left_out.has(id) }
 
 pub fn repeats(outlook: Forecast) -> Repeats {
   require is_ordered(outlook.files)
@@ -58,7 +62,7 @@ pub fn repeats(outlook: Forecast) -> Repeats {
 // Leaves out the rebuilds that are put down to an accepted target, unless another root would keep
 // them going for good. They're then put down to that root. A future date won't do, since its expiry
 // would be too soon for them.
-pub fn Repeats.apart_from(self, outlook: Forecast, meant: Accepted) -> Repeats {
+pub fn Repeats.apart_from(take self, outlook: Forecast, meant: Accepted) -> Repeats {
   require @already.size == outlook.files.size, @later.size == outlook.files.size
   claim result.already.size == @already.size and result.later.size == @later.size
   claim every id in 0..@already.size {
@@ -66,10 +70,12 @@ pub fn Repeats.apart_from(self, outlook: Forecast, meant: Accepted) -> Repeats {
       and is_fairly_shown(@later[id], result.later[id], meant.targets)
   }
 
-  var left = copy self
+  if meant.targets.is_empty() { return self }
+
+  var left = self
   var lasting = List<Finding?>()  // the pressures that never end, and aren't meant
   for id, file in outlook.files {
-    var finding = @already[id] else @later[id]
+    var finding = left.already[id] else left.later[id]
     if finding is some(blamed) and meant.excuses(blamed.root) {
       finding = longest(lasting, file.inputs).map(driver => Finding {
         file: id,
@@ -77,7 +83,12 @@ pub fn Repeats.apart_from(self, outlook: Forecast, meant: Accepted) -> Repeats {
         root: driver.root,
       })
 
-      if @already[id] is none { left.later[id] = finding } else { left.already[id] = finding }
+      if left.already[id] is none {
+        left.later[id] = finding
+      } else {
+        left.already[id] = finding
+        if finding is none { left.left_out.add(id) }
+      }
     }
 
     own = pressure(outlook, id, finding, lasting)

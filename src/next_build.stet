@@ -1,11 +1,12 @@
 // Explains what the next build does, and what it can't do.
+import ./endless { Repeats }
 import ./findings { Finding, Reason, Root }
 import ./forecast { Forecast }
 import ./project { Id }
 import ./times
 
 // Returns why the next build remakes a file, or none if it doesn't.
-pub fn rebuild_reason(outlook: Forecast, id: Id) -> Reason? {
+fn rebuild_reason(outlook: Forecast, id: Id) -> Reason? {
   match outlook.first[id].action {
     :left_alone | :blocked_by(_) => none
     :created => :missing
@@ -16,6 +17,26 @@ pub fn rebuild_reason(outlook: Forecast, id: Id) -> Reason? {
       :unavailable => panic("an input that can't be made causes no rebuild")
     }
   }
+}
+
+// Finds the ordinary rebuilds, which are neither endless nor needless.
+pub fn routine(outlook: Forecast, repeats: Repeats, needless: [Finding?]) -> List<(Id, Reason)> {
+  var found = List<(Id, Reason)>()
+  for id in 0..outlook.files.size {
+    if repeats.has_begun(id) or needless[id] is not none { continue }
+
+    reason = rebuild_reason(outlook, id) else continue
+    found.push((id, past_forced_link(reason, repeats)))
+  }
+
+  found
+}
+
+// A link that an accepted target forces doesn't force its users. It has no line in the report, so
+// their chains have to go on where it leads.
+fn past_forced_link(reason: Reason, repeats: Repeats) -> Reason {
+  :input_rebuilt(input) = reason else return reason
+  if repeats.left_out.has(input) { :target_rebuilt(input) } else { reason }
 }
 
 // Finds the files that can't be made for lack of an input.

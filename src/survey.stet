@@ -42,14 +42,12 @@ pub fn Survey.new(surveyed: Project, now: Time, meant: Accepted = Accepted {}) -
 
   files = surveyed.files
   outlook = Forecast(files, now)
-  repeats = endless.repeats(outlook)
+  repeats = endless.repeats(outlook).apart_from(outlook, meant)
   needless = next_build.needless(outlook)
   able_to_hide = hiding.around_circles(files, surveyed.circular, hiding.able_to_hide(outlook))
-  narrowed = if meant.targets.is_empty() { none } else { some(repeats.apart_from(outlook, meant)) }
-  unmeant = narrowed else repeats
   sections: List<Section> = [
-    section(:repeating, files, unmeant.already),
-    section(:repeating_later, files, unmeant.later),
+    section(:repeating, files, repeats.already),
+    section(:repeating_later, files, repeats.later),
     section(:stale, files, stale.left_behind(outlook, repeats.is_due)),
     section(:tied, files, stale.tied(outlook, repeats.is_due)),
     section(:hiding, files, able_to_hide),
@@ -57,21 +55,7 @@ pub fn Survey.new(surveyed: Project, now: Time, meant: Accepted = Accepted {}) -
     section(:needless, files, needless),
   ]
 
-  var routine = List<(Id, Reason)>()
-  for id in 0..files.size {
-    if repeats.already[id] is not none or needless[id] is not none { continue }
-    var reason = next_build.rebuild_reason(outlook, id) else continue
-
-    // A link that's forced doesn't force its users, so their chains have to go on without its line.
-    if reason is :input_rebuilt(input)
-        and repeats.already[input] is not none
-        and unmeant.already[input] is none {
-      reason = :target_rebuilt(input)
-    }
-
-    routine.push((id, reason))
-  }
-
+  routine = next_build.routine(outlook, repeats, needless)
   blamed = sections.flat_map(each => each.findings.map(finding => finding.root))
   evident = evident_roots(outlook, surveyed).filter(root => not meant.excuses(root))
   Survey { roots: rank(evident + blamed), sections, routine }
