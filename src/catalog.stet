@@ -3,9 +3,10 @@
 part loose_links, ordering
 
 import graph { Graph }
-import ./depfile { Depfile, Recipe }
+import ./depfile { Depfile }
 import ./disk { Sighting }
 import ./project { Circular, File, Id, OwnFolder, Project, Role }
+import ./recipes { Recipe }
 import ./times
 
 // All that the rules say about one name. Its numbers are positions in the catalog.

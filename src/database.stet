@@ -1,6 +1,6 @@
 // Reads the variables and the files in make's database. Names are printed there without escapes.
-import ./depfile { Recipe }
 import ./printout { end_of_files, is_origin }
+import ./recipes { Recipe, final_backslashes }
 import ./vpath { SearchPaths }
 
 // What make saw when it looked for a file. Its times are never used.
@@ -249,24 +249,21 @@ fn Entry.add_note(edit self, line: Str) {
   }
 }
 
-// Each line begins with a tab, or whatever .RECIPEPREFIX is. One that continues another needn't.
+// Reads a whole recipe. Each line begins with a tab, or whatever .RECIPEPREFIX is, but one that
+// continues another needn't.
 fn read_recipe(lines: [Str], edit at: Size) -> Recipe {
   var recipe: Recipe = :idle
   while lines.get(at) is some(first) and first != "" {
     var command = copy first.bytes[1..]
     at += 1
-    while is_continued(command) and lines.get(at) is some(next) {
+    while final_backslashes(command) % 2 == 1 and lines.get(at) is some(next) {
       command[command.size - 1] = '\n'
       command.extend(next.bytes.strip_prefix(first.bytes[..1]) else next.bytes)
       at += 1
     }
 
-    recipe = recipe.plus(depfile.read_recipe(command))
+    recipe = recipe.plus(recipes.judge_line(command))
   }
 
   recipe
-}
-
-fn is_continued(line: [u8]) -> Bool {
-  (line.size - 1 - (line.find_last_where(byte => byte != '\\') else -1)) % 2 == 1
 }

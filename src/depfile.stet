@@ -1,19 +1,7 @@
 // Reads a dependency list: plain make rules, as a compiler writes them with -MD. Whatever would
 // take make itself to understand is refused, since a misread list gives a confident wrong answer.
 import system
-
-pub type Recipe =
-  | unstated  // There's none in the lists, as in those that compilers write.
-  | idle      // There is one, but it does nothing.
-  | command   // It has a line that could write a file.
-
-// What two lines of a recipe come to, or the recipes of two rules for one target.
-pub table Recipe.plus(self, other: Recipe) -> Recipe {
-  :command  | _         => :command
-  _         | :command  => :command
-  :unstated | :unstated => :unstated
-  _         | _         => :idle
-}
+import ./recipes { Recipe, final_backslashes }
 
 pub data Rule {
   targets: List<Text>,
@@ -66,7 +54,6 @@ const suffixes: List<Text> = [
 
 const blank = ascii_set(" \t")
 const escapable = ascii_set(" #:")
-const recipe_padding = ascii_set(" \t\n@+-")
 const byte_order_mark = "\u{feff}"
 
 pub fn parse(contents: [u8]) -> Depfile {
@@ -95,7 +82,7 @@ fn logical_lines(contents: [u8]) -> List<(Int, List<u8>)> {
     line = raw.strip_suffix("\r") else raw
     if not is_continued { lines.push((line_number, [])) }
 
-    backslashes = line.size - 1 - (line.find_last_where(byte => byte != '\\') else -1)
+    backslashes = final_backslashes(line)
     is_continued = backslashes % 2 == 1
     edit joined = lines[lines.size - 1].1
     joined.extend(line)
@@ -112,7 +99,7 @@ fn logical_lines(contents: [u8]) -> List<(Int, List<u8>)> {
 fn add_line(edit rules: List<Rule>, joined: [u8]) {
   if joined.starts_with("\t") and not rules.is_empty() {
     edit rule = rules[rules.size - 1]
-    rule.recipe = rule.recipe.plus(read_recipe(joined))
+    rule.recipe = rule.recipe.plus(recipes.judge_line(joined))
     return
   }
 
@@ -143,7 +130,7 @@ fn parse_rule(line: [u8], joined: [u8]) -> Rule {
   match line.get(at) {
     some(':') => fail Problem.second_colon
     some('|' | '&') => fail Problem.not_a_rule
-    some(';') => rule.recipe = read_recipe(joined[at + 1..])
+    some(';') => rule.recipe = recipes.judge_line(joined[at + 1..])
     else => {}
   }
 
@@ -154,17 +141,6 @@ fn parse_rule(line: [u8], joined: [u8]) -> Rule {
   }
 
   rule
-}
-
-// Reads one line of a recipe, which has a newline wherever it's continued. That of `FORCE: ;` or
-// `FORCE: ; @:` does nothing.
-pub fn read_recipe(line: [u8]) -> Recipe {
-  var command = line[line.skip(0, recipe_padding)..].trim_end()
-
-  // The shell ends a comment at the newline, even after a backslash.
-  while command.starts_with("#") { command = command[command.find_or_end('\n')..].trim_start() }
-
-  if command is [] | [':'] or command == "true".bytes { :idle } else { :command }
 }
 
 fn check_target(target: Str) {

@@ -1,8 +1,8 @@
 // A plain model of make, which really runs build after build, and random projects to run it on. It
 // calls nothing of the survey's.
 import random
-import ./depfile { Recipe }
 import ./project { File, Id, Role }
+import ./recipes { Recipe }
 import ./samples { at, file, now }
 import ./times { Time }
 

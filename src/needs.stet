@@ -1,10 +1,10 @@
 // The files that make's goals need, and the project that they make with what's on the disk.
 import ./build
 import ./catalog { Catalog, Entry }
-import ./depfile { Recipe }
 import ./disk { Sighting }
 import ./intermediates
 import ./project { Project, Role }
+import ./recipes { Recipe }
 import ./times { Time }
 import ./vpath { SearchPaths }
 

@@ -1,5 +1,5 @@
 // The files of a build: what its rules say of each, and what was found on the disk.
-import ./depfile { Recipe }
+import ./recipes { Recipe }
 import ./times { Time }
 
 // A file's position in the project's list of files.
