@@ -1,18 +1,17 @@
+import ./listed { project_with }
 import ./project { Status, is_ordered }
 
 // Makes a project in which each of `links` leads to its second name, and the other names to
 // themselves.
-fn project_of(lists: [Str], links: [(Text, Text)] = [], exists: Bool = true) -> Project {
-  var catalog = Catalog.new()
-  for list in lists { catalog.add(depfile.parse(list)) }
+fn project_of(lists: [Text], links: [(Text, Text)] = [], exists: Bool = true) -> Project {
   targets = Map.of_pairs(links)
   status = if exists { some(Status { modified: 0, changed: 0, identity: (0, 0) }) } else { none }
-  catalog.project(catalog.names().map(name => Sighting {
+  project_with(lists, name => Sighting {
     status,
     place: targets.get(name) else name,
     link_time: if targets.has(name) { some(0) } else { none },
     by_way_of: if targets.has(name) { [name] } else { [] },
-  }))
+  })
 }
 
 fn Project.named(self, name: Str) -> File { @files[@ids[name]] }

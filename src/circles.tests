@@ -1,11 +1,9 @@
 // Surveys lists whose rules may go round in circles, and checks the warning about hidden edits,
 // and the advice that goes with it, against the rules themselves.
-import ./catalog { Catalog }
-import ./depfile
 import ./disk { Sighting }
 import ./findings { Finding }
+import ./listed { project_with, summary_of }
 import ./project { Id, Project, Status }
-import ./report { Report }
 import ./samples { at, now }
 import ./survey { Survey }
 import ./times { Time }
@@ -52,17 +50,16 @@ fn leads_to_root(warnings: [Finding], id: Id, lines: Int) -> Bool {
 }
 
 fn project_of(dependencies: [Dependency]) -> Project {
-  var rules = Catalog()
-  for each in dependencies {
+  lists = dependencies.map(each => {
     bar = if each.is_order_only { "|" } else { "" }
-    rules.add(depfile.parse("{each.output.name}: {bar} {each.input.name}\n.PHONY: p q"))
-  }
+    "{each.output.name}: {bar} {each.input.name}\n.PHONY: p q"
+  })
 
-  rules.project(rules.names().map(text => {
+  project_with(lists, text => {
     name = Name.from_name(text) else panic("only those names are used")
     status = Status { modified: name.date(), changed: now, identity: (1, Int(name)) }
     Sighting { status, place: text }
-  }))
+  })
 }
 
 test "just what's made from a future output can hide edits, and its chain leads there" (
@@ -85,8 +82,7 @@ test "just what's made from a future output can hide edits, and its chain leads 
 test "a future output is to be removed just if its rules make it from another file" (
   dependencies: List<Dependency>,
 ) {
-  made = project_of(dependencies)
-  summary = Report(made, now).summary(Survey(made, now), names_all: true)
+  summary = summary_of(project_of(dependencies))
   var advice = Map<Text, Text>(), heading = ""
   for line in summary.lines() {
     if not line.starts_with("    ") {

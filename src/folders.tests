@@ -3,12 +3,8 @@
 import file_details
 import io
 import system { FakeDisk, FileTime }
-import ./catalog { Catalog }
-import ./depfile
 import ./disk
-import ./report { Report }
-import ./samples { now }
-import ./survey { Survey }
+import ./listed { project_on_disk, summary_of }
 
 with Fs, Disk, FileInfo, FileControl = FakeDisk.new()
 
@@ -63,11 +59,7 @@ fn place(name: Str) -> Text { disk.examine(".", [name])[0].place }
 
 // Where each folder that the report names is, and the output that it's said to hold.
 fn named_folders(list: Str) -> List<(Text, Text)> {
-  var rules = Catalog()
-  rules.add(depfile.parse(list))
-  made = rules.project(disk.examine(".", rules.names()))
-  summary = Report(made, now).summary(Survey(made, now), names_all: true)
-
+  summary = summary_of(project_on_disk([list]))
   var named = List<(Text, Text)>()
   for line in summary.lines() {
     (folder, some(rest)) = line.trim().cut_text(" holds ") else continue

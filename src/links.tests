@@ -3,12 +3,8 @@
 import file_details
 import io
 import system { FakeDisk, FileTime }
-import ./catalog { Catalog }
-import ./depfile
-import ./disk
-import ./report { Report }
+import ./listed { project_on_disk, report_of }
 import ./samples { now }
-import ./survey { Survey }
 import ./times
 
 with Fs, Disk, FileInfo, FileControl = FakeDisk.new()
@@ -69,13 +65,7 @@ fn Tree.fill_disk(self) {
 
 // The report's lines in sorted order, apart from those that count the files.
 fn lines_about(list: Str) -> List<Text> {
-  var rules = Catalog()
-  rules.add(depfile.parse(list))
-  made = rules.project(disk.examine(".", rules.names()))
-  found = Survey(made, now)
-  wording = Report(made, now)
-  printed = wording.summary(found, names_all: true) + wording.chains(found)
-  printed.lines()[1..].map(line => "{line}").sorted()
+  report_of(project_on_disk([list])).lines()[1..].map(line => "{line}").sorted()
 }
 
 fn has_lagging_link(list: Str) -> Bool {

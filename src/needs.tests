@@ -1,4 +1,5 @@
-// Compares the projects that are made of random needs with the ticket's rules, read plainly.
+// Compares the projects that are made of random needs with a plain reading of the rule for
+// intermediate files, which NOTES.md gives.
 import random
 import ./project { Status }
 
@@ -66,7 +67,7 @@ fn Drawn.inputs(self, id: Size, is_order_only: Bool) -> Set<(Text, Bool)> {
   found
 }
 
-test "just the files that the ticket describes are passed over, and their users take their inputs" (
+test "just the files that make doesn't miss are passed over, and their users take their inputs" (
   seed: u32,
 ) {
   var rng = random.new(seed)

@@ -2,10 +2,7 @@
 import file_details
 import io
 import system { FakeDisk }
-import ./catalog { Catalog }
-import ./project { Project }
-import ./depfile
-import ./disk
+import ./listed { project_on_disk }
 
 with Fs, Disk, FileInfo, FileControl = FakeDisk.new()
 
@@ -39,20 +36,15 @@ fn fill_disk() {
   }
 }
 
-fn project_of(dependencies: [Dependency]) -> Project {
-  var rules = Catalog()
-  for each in dependencies {
-    input = "{each.as_input.prefix}{if each.by_link { "to-" } else { "" }}{each.input.name}"
-    rules.add(depfile.parse("{each.as_output.prefix}{each.output.name}: {input}"))
-  }
-
-  rules.project(disk.examine(".", rules.names()))
+fn Dependency.rule(self) -> Text {
+  input = "{@as_input.prefix}{if @by_link { "to-" } else { "" }}{@input.name}"
+  "{@as_output.prefix}{@output.name}: {input}"
 }
 
 test "a file is one file under all its names, and its rules add up" (drawn: List<Dependency>) {
   fill_disk()
   dependencies = drawn.filter(each => each.output != each.input)
-  made = project_of(dependencies)
+  made = project_on_disk(dependencies.map(each => each.rule()))
   names = made.files.map(file => Name.from_name(file.name.last_bytes(1)) else panic("a name"))
   expect Set.of(names).size == names.size
 
