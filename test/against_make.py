@@ -4,10 +4,10 @@ import datetime
 import os
 import random
 import re
-import shutil
-import subprocess
 import time
 from pathlib import Path
+
+from harness import PROGRAM, run, skip_without_make
 
 SECOND = 10**9
 HOUR = 3600 * SECOND
@@ -136,10 +136,6 @@ def dates_of(folder, names):
     return {each: (folder / each).stat().st_mtime_ns for each in names if (folder / each).exists()}
 
 
-def run(command, folder):
-    return subprocess.run(command, cwd=folder, capture_output=True, text=True)
-
-
 def listed_under(report, heading):
     sections = [each for each in report.split("\n\n") if each.startswith(heading)]
     return set(re.findall(r"^    (f\d+)", "\n".join(sections), re.M))
@@ -154,7 +150,7 @@ def check_times(report, folder):
 
 def survey(folder):
     """Returns the report, what it has rebuilt once, and what it has rebuilt by every build."""
-    result = run([os.environ["PROGRAM"], "Makefile"], folder)
+    result = run([PROGRAM, "Makefile"], folder)
     assert result.returncode in (0, 1), result
     report = result.stdout
     check_times(report, folder)
@@ -219,13 +215,11 @@ def check_links_to_outputs(seed):
     assert second & links <= repeating, context
 
 
-if shutil.which("make"):
-    for seed in range(400):
-        check(seed)
-        check(seed, "groups", has_groups=True)
-        check(seed, "link-to-source", loose_link=link_to_source)
-        check_after_a_build(seed)
-        check_order_only_links(seed)
-        check_links_to_outputs(seed)
-else:
-    Path(os.environ["SKIP_FILE"]).write_text("GNU make isn't installed")
+skip_without_make()
+for seed in range(400):
+    check(seed)
+    check(seed, "groups", has_groups=True)
+    check(seed, "link-to-source", loose_link=link_to_source)
+    check_after_a_build(seed)
+    check_order_only_links(seed)
+    check_links_to_outputs(seed)

@@ -4,18 +4,20 @@ import itertools
 import os
 import random
 import re
-import shutil
-import subprocess
 import tempfile
 import time
 from pathlib import Path
+
+from harness import ENVIRONMENT, PROGRAM, run, skip_without_make
 
 SECOND = 10**9
 HOUR = 3600 * SECOND
 START = time.time_ns() // SECOND * SECOND
 OFFSETS = [None, -4 * HOUR, -3 * HOUR, -2 * HOUR, -HOUR, -HOUR, HOUR]
 PLACES = [".", ".", "away"]
-ENVIRONMENT = {"PATH": os.environ["PATH"], "LC_ALL": "C", "NOTE": "define\n\nf0: invented\n# Files"}
+
+# Make prints this in its database too, where it tries to pass for a rule.
+ENVIRONMENT["NOTE"] = "define\n\nf0: invented\n# Files"
 
 # The kernel's own stamps only advance every few milliseconds, so a recipe sets an exact time.
 WRITE = "@echo '$@'; touch -d @$$(date +%s.%N) '$@'"
@@ -100,7 +102,8 @@ class Tree:
         self.add(name, f"{name}: {self.inputs()}")
 
     def group(self, name):
-        """It has no recipe. None of its inputs is rebuilt, which would be trusted to write it."""
+        """It has no recipe. Its inputs are sources, since a missing output or a phony target with a
+        command could be trusted to write it."""
         self.add(name, f"{name}: {self.inputs(self.sources)}")
 
     def by_pattern(self, name):
@@ -137,13 +140,9 @@ class Tree:
         self.add(name, f"{name}: | {self.inputs().replace('|', '')} ; {WRITE}")
 
 
-def run(command, folder, text=None):
-    return subprocess.run(command, cwd=folder, input=text, env=ENVIRONMENT, capture_output=True, text=True)
-
-
 def survey(folder, *arguments):
     """Runs from another folder, so the names have to start from CURDIR."""
-    return run([os.environ["PROGRAM"], "--make", "-"], ".", run(["make", *arguments], folder).stdout)
+    return run([PROGRAM, "--make", "-"], ".", run(["make", *arguments], folder).stdout)
 
 
 def lasting(names):
@@ -227,7 +226,7 @@ def check_own_variable(name, line="", before=(), after=(), goals=()):
     def survey_with(text, before, after, *options):
         (folder / "Makefile").write_text(rules + text.format(name=name) + "\n")
         words = [each.format(name=name) for each in ["env", *before, "make", "-pqk", *after, *goals]]
-        return run([os.environ["PROGRAM"], *options, "--make", "-"], ".", run(words, folder).stdout)
+        return run([PROGRAM, *options, "--make", "-"], ".", run(words, folder).stdout)
 
     plain = survey_with("", [], [])
     result = survey_with(line, before, after)
@@ -267,10 +266,8 @@ def undated(report):
     return [re.sub(r" at \S+$|, in .*", "", line) for line in report.splitlines()]
 
 
-if shutil.which("make"):
-    for seed in range(300):
-        check(seed)
-        check_shared_recipe(seed)
-    check_own_variables()
-else:
-    Path(os.environ["SKIP_FILE"]).write_text("GNU make isn't installed")
+skip_without_make()
+for seed in range(300):
+    check(seed)
+    check_shared_recipe(seed)
+check_own_variables()

@@ -1,13 +1,11 @@
 #!/usr/bin/env python3
 """Lets GNU make run random recipes, and checks which of them the survey takes to do nothing."""
-import os
 import random
-import shutil
-import subprocess
 from pathlib import Path
 
+from harness import PROGRAM, run, skip_without_make
+
 CASES = 500
-ENVIRONMENT = {"PATH": os.environ["PATH"], "LC_ALL": "C"}
 REMARKS = ["", "#", "# a remark", "# touch v.h", "# it's \\\\"]
 NOTHING = [":", "true"]
 WRITING = ["touch v.h", ": > v.h", "touch v.h # a remark"]
@@ -21,10 +19,6 @@ def random_line(rng):
     return line + "".join(rng.choice(CONTINUED) + piece for piece in pieces[1:]), pieces
 
 
-def run(command, folder, text=None):
-    return subprocess.run(command, cwd=folder, input=text, env=ENVIRONMENT, capture_output=True, text=True)
-
-
 def check(seed):
     rng, folder = random.Random(seed), Path(f"recipe{seed}")
     lines = [random_line(rng) for _ in range(rng.randint(1, 2))]
@@ -33,7 +27,7 @@ def check(seed):
     (folder / "Makefile").write_text(f"fw: v.h ; touch fw\nv.h:{recipe}\n")
 
     database = run(["make", "-pqkr"], folder).stdout
-    results = [run([os.environ["PROGRAM"], *given], folder, database) for given in (["Makefile"], ["--make", "-"])]
+    results = [run([PROGRAM, *given], folder, database) for given in (["Makefile"], ["--make", "-"])]
     run(["make", "-kr"], folder)
 
     # Any other line that writes nothing, such as `true true`, is trusted to write (README.md).
@@ -47,8 +41,6 @@ def check(seed):
         assert result.returncode == 1 or not is_idle, context
 
 
-if shutil.which("make"):
-    for seed in range(CASES):
-        check(seed)
-else:
-    Path(os.environ["SKIP_FILE"]).write_text("GNU make isn't installed")
+skip_without_make()
+for seed in range(CASES):
+    check(seed)

@@ -3,9 +3,9 @@
 import os
 import random
 import re
-import shutil
-import subprocess
 from pathlib import Path
+
+from harness import PROGRAM, run, skip_without_make
 
 CASES = 3000
 PLAIN = ["a", "b", "c", " ", " ", "\\"]
@@ -31,27 +31,22 @@ def random_rule(rng):
     return f"out: in {names}" + rng.choice(["", "\n", " z\n"])
 
 
-def run(command, rule):
-    environment = {"PATH": os.environ["PATH"], "LC_ALL": "C"}
-    result = subprocess.run(command, input=rule.encode(), capture_output=True, env=environment)
-    return result.returncode, result.stdout.decode()
-
-
 def survey(rule, *options):
-    return run([os.environ["PROGRAM"], *options, "-"], rule)
+    return run([PROGRAM, *options, "-"], text=rule)
 
 
 def check(rule):
     """Returns whether the survey accepted the rule."""
-    code, report = survey(rule)
+    result = survey(rule)
+    code, report = result.returncode, result.stdout
     if code == 2:
         return False
 
     # The input `in` is missing, so the report names each output, and each input that's missing.
     outputs = re.findall(r"^    (.*) \([^(]*\) (?:needs|has to be made)", report, re.M)
-    inputs = re.findall(r"^    (.*) \(missing\); never", survey(rule, "--roots")[1], re.M)
+    inputs = re.findall(r"^    (.*) \(missing\); never", survey(rule, "--roots").stdout, re.M)
 
-    database = run(["make", "-pqrf", "-"], rule)[1]
+    database = run(["make", "-pqrf", "-"], text=rule).stdout
     files = database.partition("# Files\n")[2].partition("# files hash-table")[0]
     entries = [each.split("\n") for each in re.split(r"\n\n+", files.strip("\n"))]
     rules = [shown(lines[0]) for lines in entries if lines[0] != "# Not a target:"]
@@ -75,16 +70,14 @@ def shown(name):
 
 
 def check_suffix_rules():
-    database = run(["make", "-pqf", "-"], "")[1]
+    database = run(["make", "-pqf", "-"]).stdout
     for suffix in re.search(r"^\.SUFFIXES:(.*)", database, re.M)[1].split():
         for target in (suffix, f"{suffix}.o", f".c{suffix}"):
-            assert survey(f"{target}: ; cc")[0] == 2, target
+            assert survey(f"{target}: ; cc").returncode == 2, target
 
 
-if shutil.which("make"):
-    Path("a").touch()  # It's for a wildcard to find.
-    accepted = sum(check(random_rule(random.Random(seed))) for seed in range(CASES))
-    assert accepted > CASES // 2, f"only {accepted} rules were accepted"
-    check_suffix_rules()
-else:
-    Path(os.environ["SKIP_FILE"]).write_text("GNU make isn't installed")
+skip_without_make()
+Path("a").touch()  # It's for a wildcard to find.
+accepted = sum(check(random_rule(random.Random(seed))) for seed in range(CASES))
+assert accepted > CASES // 2, f"only {accepted} rules were accepted"
+check_suffix_rules()
