@@ -37,7 +37,7 @@ pub fn needed(printed: Database) -> Needs {
   index.check_spaces(goals.map(goal => goal[..]))
 
   var walk = Walk { numbers: List.filled(printed.entries.size, none) }
-  for goal in goals { walk.start(index, index.find(goal, :goal)) }
+  for goal in goals { walk.start(index, index.find_by_either_name(goal, :goal)) }
 
   makefiles = listed_makefiles(index, printed.value("MAKEFILE_LIST"))
   for makefile in makefiles { walk.start(index, makefile) }
@@ -185,7 +185,8 @@ fn Index.shared_inputs(self, position: Size) -> (List<Size>, List<Size>) {
 
   (own, own_order_only) = @inputs(entry)
   var inputs = Set.of(own), order_only = Set.of(own_order_only)
-  for other in entry.also_makes.map(name => @find(name, :also_made)) + [maker else position] {
+  others = entry.also_makes.map(name => @find_by_either_name(name, :also_made))
+  for other in others + [maker else position] {
     if @entries[other].inputs == entry.inputs { continue }
 
     (more, more_order_only) = @inputs(@entries[other])

@@ -44,29 +44,23 @@ fn Index.has(self, name: Str) -> Bool {
   @positions.has(name) or @double_colon_rule(name) is not none
 }
 
-// Where a name is written. A file that make finds through VPATH has two names, and its entry only
-// has one of them.
-type Mention =
-  | exact      // An input or a makefile has the same name as its entry.
-  | also_made  // Another target of a recipe may have either.
-  | goal       // So may a goal, and an entry under its name may only be a leftover.
-
-// The position of a name's entry. It fails if there's none, or if that's a :: rule.
-fn Index.find(self, name: Str, mention: Mention = :exact) -> Size {
-  tries_other_name = match mention {
-    :exact => false
-    :also_made => not @has(name)
-    :goal => not @has(name) or @is_leftover(name)
-  }
-
-  if tries_other_name {
-    others = @search_paths.places(name) + @search_paths.names_for(name)
-    if others.first_where(other => @has(other)) is some(other) { return @find(other) }
-  }
-
+// The position of the entry with just this name, as an input or a makefile has. It fails if there's
+// none, or if that's a :: rule.
+fn Index.find(self, name: Str) -> Size {
   if @positions.get(name) is some(position) { return position }
   if @double_colon_rule(name) is not none { fail Problem.double_colon(name) }
   fail Problem.unreached(name)
+}
+
+type Mention = goal | also_made
+
+// A file that make finds through VPATH has two names. Its entry only has one of them, but a goal,
+// or another target of its recipe, may call it by either.
+fn Index.find_by_either_name(self, name: Str, mention: Mention) -> Size {
+  if @has(name) and not (mention is :goal and @is_leftover(name)) { return @find(name) }
+
+  others = @search_paths.places(name) + @search_paths.names_for(name)
+  @find(others.first_where(other => @has(other)) else name)
 }
 
 // A pattern that also makes a file that's been renamed leaves an empty entry under the old name.

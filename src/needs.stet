@@ -74,10 +74,10 @@ pub fn Examined.project(take self, now: Time) -> Project {
 
   // A file that's remade counts as missing, and so may write a target that seemed never to appear.
   // That target's users are judged again.
-  first = @remade(@displaced, now)
-  @move_home(first.surely)
-  second = @remade(first.in_doubt, now)
-  @move_home(second.surely + second.in_doubt)
+  Remade { surely, in_doubt } = @remade(@displaced.take(), now)
+  @move_home(surely)
+  again = @remade(in_doubt, now)
+  @move_home(again.surely + again.in_doubt)
   to_project(@files, take @sightings)
 }
 
@@ -87,13 +87,13 @@ data Remade {
   in_doubt: List<Displaced> = [],  // These are remade for an output that seems never to appear.
 }
 
-fn Examined.remade(self, displaced: [Displaced], now: Time) -> Remade {
+fn Examined.remade(self, take displaced: List<Displaced>, now: Time) -> Remade {
   if displaced.is_empty() { return Remade {} }
 
   as_found = to_project(@files, @sightings)
   steps = build.predict(as_found.files, as_found.files.map(file => file.modified()), now)
   var remade = Remade {}
-  for each in displaced {
+  for each in take displaced {
     :rebuilt_for(input) = steps[as_found.ids[@files[each.id].name]].action else continue
     if build.never_appears(as_found.files[input], steps[input]) {
       remade.in_doubt.push(each)
@@ -106,8 +106,8 @@ fn Examined.remade(self, displaced: [Displaced], now: Time) -> Remade {
 }
 
 // Make remakes a file in the build's own folder, wherever it found the old one.
-fn Examined.move_home(edit self, remade: [Displaced]) {
-  for each in remade {
+fn Examined.move_home(edit self, take remade: List<Displaced>) {
+  for each in take remade {
     @files[each.id].name = each.name
     @sightings[each.id] = each.sighting
   }
