@@ -1,5 +1,5 @@
 // Compares the projects that are made of random needs with a plain reading of the rule for
-// intermediate files, which NOTES.md gives.
+// intermediate files, which README.md gives.
 import random
 import ./project { Status }
 

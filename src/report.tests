@@ -412,7 +412,7 @@ test "an endless rebuild is left out just if only accepted targets keep it going
       if line.root is some(root) and not chosen.has(root) {
         expect reading.links.has(line)
       } else if whole.files[line.file].role is :link(_) {
-        // It may also stay older than an input, which isn't named while it's forced (NOTES.md).
+        // It may also stay older than an input, which isn't named while it's forced (README.md).
         expect unmeant.has(line.file) or not listed.has(line.file)
       } else {
         expect (line, listed.has(line.file)) == (line, unmeant.has(line.file))

@@ -128,7 +128,7 @@ def link_to_output(rng, folder, name, sources, outputs):
     past = [each for each, date in dates_of(folder, sources).items() if 0 <= date < START]
     inputs = [each for each in past if rng.random() < 0.7]
 
-    # A recipe is assumed to write its output (NOTES.md), so this one never leaves its link dangling.
+    # A recipe is assumed to write its output (README.md), so this one never leaves its link dangling.
     return f"{name}: {' '.join(inputs)} ; @ln -sf {target} $@; test -e $@ && echo $@ && exit; {WRITE[1:]}"
 
 
